@@ -1,0 +1,92 @@
+// Grows a tree breadth first, from one reply at a time.
+//
+// A Growth names the one reply that it needs next, and sees no other. That's why the order in which
+// replies arrive can't change the tree, and why shallower nodes get the budget first.
+import ./source { Item, Reply, Request }
+import ./tree { Node, Status, Tree }
+
+pub data Budget {
+  max_nodes: Size,          // The roots count too.
+  max_depth: Size? = none,  // With 0, the tree has only its roots.
+}
+
+// A root that was left out would have no branch to say so, so the load is refused.
+pub data TooManyRoots { roots: Size, max_nodes: Size }
+
+TooManyRoots is Shown {
+  fn text(self) -> Text { "there are {@roots} roots, but max_nodes is {@max_nodes}" }
+}
+
+pub type Growth<K: Key + Copy + Owned, V: Copy + Owned> {
+  pub readonly budget: Budget,
+  pub readonly tree: Tree<K, V>,
+  // The position of the first node that's loading, or the tree's size if none is.
+  current: Size = 0,
+}
+
+pub fn Growth.new(roots: [Item<K, V>], budget: Budget) -> Growth<K, V> fails TooManyRoots {
+  if roots.size > budget.max_nodes {
+    fail TooManyRoots { roots: roots.size, max_nodes: budget.max_nodes }
+  }
+
+  var growth = Growth<K, V> { budget, tree: Tree { nodes: [], root_count: roots.size } }
+  for root in roots { growth.place(root, none) }
+  growth.move_on()
+  growth
+}
+
+// Returns the request whose reply has to be applied next, or none if the tree is final.
+pub fn Growth.needs(self) -> Request<K>? { Request { parent: (try @tree.nodes.get(@current)).key } }
+
+// Takes the reply to the request that `needs` returns.
+pub fn Growth.apply(edit self, reply: Reply<K, V>) {
+  require @current < @tree.nodes.size
+
+  :page(children) = reply
+  room = @budget.max_nodes - @tree.nodes.size
+  for child in children.first_items(room) { @place(child, @current) }
+
+  edit node = @tree.nodes[@current]
+  node.status = if children.size > room {
+    :node_limit
+  } else if node.child_count == 0 {
+    :leaf
+  } else {
+    :complete
+  }
+
+  @move_on()
+}
+
+// Adds a node at the end of the tree.
+fn Growth.place(edit self, item: Item<K, V>, parent: Size?) {
+  var depth: Size = 0
+  if parent is some(at) {
+    if @tree.nodes[at].child_count == 0 { @tree.nodes[at].first_child = @tree.nodes.size }
+    @tree.nodes[at].child_count += 1
+    depth = @tree.nodes[at].depth + 1
+  }
+
+  status: Status = if item.is_leaf {
+    :leaf
+  } else if depth == @budget.max_depth {
+    :depth_limit
+  } else {
+    :loading
+  }
+
+  @tree.nodes.push(Node { key: item.key, value: item.value, depth, status, parent })
+}
+
+// Moves to the next node that's loading. If the tree is full, it stops all such nodes instead.
+fn Growth.move_on(edit self) {
+  is_full = @tree.nodes.size == @budget.max_nodes
+  while edit @tree.nodes.get(@current) is some(node) {
+    if node.status is :loading {
+      if not is_full { return }
+      node.status = :node_limit
+    }
+
+    @current += 1
+  }
+}

@@ -1,0 +1,34 @@
+// The tree that a load produces. It's stored flat, so no depth can overflow the stack.
+
+// Says whether all of a node's children are in the tree, and if not, why.
+pub type Status =
+  | leaf         // The source says that it has no children.
+  | complete     // It has children, and they're all in the tree.
+  | loading      // It's waiting for a reply, or for the nodes before it.
+  | depth_limit  // It's as deep as the budget allows. It may or may not have children.
+  | node_limit   // The tree was full before its children were known to be complete.
+
+pub data Node<K: Key + Copy + Owned, V: Copy + Owned> {
+  key: K,
+  value: V,
+  depth: Size,  // A root's depth is 0.
+  status: Status,
+  // These are positions in the tree's `nodes`, where a node's children are side by side.
+  parent: Size?,
+  first_child: Size = 0,
+  child_count: Size = 0,
+}
+
+pub data Tree<K: Key + Copy + Owned, V: Copy + Owned> {
+  nodes: List<Node<K, V>>,  // Level by level, and from left to right in each.
+  root_count: Size,
+}
+
+pub fn Tree.roots(self) -> [Node<K, V>] { @nodes[..@root_count] }
+
+// Returns the children that are in the tree. The node's status says whether that's all of them.
+pub fn Tree.children(self, node: Node<K, V>) -> [Node<K, V>] {
+  from self
+
+  @nodes[node.first_child..node.first_child + node.child_count]
+}
