@@ -22,6 +22,8 @@ pub type Growth<K: Key + Copy + Owned, V: Copy + Owned> {
   pub readonly tree: Tree<K, V>,
   // The position of the first node that's loading, or the tree's size if none is.
   current: Size = 0,
+  // The position of the first node with each key, where the search for a cycle can stop.
+  first_places: Map<K, Size> = Map(),
 }
 
 pub fn Growth.new(roots: [Item<K, V>], budget: Budget) -> Growth<K, V> fails TooManyRoots {
@@ -69,13 +71,28 @@ fn Growth.place(edit self, item: Item<K, V>, parent: Size?) {
 
   status: Status = if item.is_leaf {
     :leaf
+  } else if @has_ancestor(item.key, parent) {
+    :cycle
   } else if depth == @budget.max_depth {
     :depth_limit
   } else {
     :loading
   }
 
+  _ = @first_places.get_or_insert(item.key, @tree.nodes.size)
   @tree.nodes.push(Node { key: item.key, value: item.value, depth, status, parent })
+}
+
+// Whether `parent`, or a node above it, has this key.
+fn Growth.has_ancestor(self, key: K, parent: Size?) -> Bool {
+  first_place = @first_places.get(key) else return false
+  var above = parent
+  while above is some(at) and at >= first_place {
+    if @tree.nodes[at].key == key { return true }
+    above = @tree.nodes[at].parent
+  }
+
+  false
 }
 
 // Moves to the next node that's loading. If the tree is full, it stops all such nodes instead.

@@ -7,6 +7,7 @@ pub type Status =
   | loading      // It's waiting for a reply, or for the nodes before it.
   | depth_limit  // It's as deep as the budget allows. It may or may not have children.
   | node_limit   // The tree was full before its children were known to be complete.
+  | cycle        // Its key is also one of its ancestors', and its children are shown there.
 
 pub data Node<K: Key + Copy + Owned, V: Copy + Owned> {
   key: K,
