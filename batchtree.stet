@@ -58,6 +58,7 @@ pub fn Loader.receive(edit self, request: Request<K>, take reply: Reply<K, V>)
     fails AlreadyAnswered {
   if @replies.has(request) { fail AlreadyAnswered {} }
   @replies[request] = reply
+  @planner.note_reply(request, @replies)
   while @growth.needs() is some(needed) and @replies.get(needed) is some(next) {
     @growth.apply(next)
   }

@@ -22,6 +22,9 @@ pub type Growth<K: Key + Copy + Owned, V: Copy + Owned> {
   pub readonly tree: Tree<K, V>,
   // The position of the first node that's loading, or the tree's size if none is.
   current: Size = 0,
+  // The cursor of the page that the current node needs, and all that it has been given so far.
+  cursor: Text? = none,
+  cursors: Set<Text> = Set(),
   // The position of the first node with each key, where the search for a cycle can stop.
   first_places: Map<K, Size> = Map(),
 }
@@ -38,26 +41,36 @@ pub fn Growth.new(roots: [Item<K, V>], budget: Budget) -> Growth<K, V> fails Too
 }
 
 // Returns the request whose reply has to be applied next, or none if the tree is final.
-pub fn Growth.needs(self) -> Request<K>? { Request { parent: (try @tree.nodes.get(@current)).key } }
+pub fn Growth.needs(self) -> Request<K>? {
+  Request { parent: (try @tree.nodes.get(@current)).key, cursor: @cursor }
+}
 
 // Takes the reply to the request that `needs` returns.
 pub fn Growth.apply(edit self, reply: Reply<K, V>) {
   require @current < @tree.nodes.size
 
-  :page(children) = reply
-  room = @budget.max_nodes - @tree.nodes.size
-  for child in children.first_items(room) { @place(child, @current) }
-
-  edit node = @tree.nodes[@current]
-  node.status = if children.size > room {
-    :node_limit
-  } else if node.child_count == 0 {
-    :leaf
-  } else {
-    :complete
+  status: Status = match reply {
+    :page(children, next) => @add_page(children, next)
+    :failed(reason) => :failed(reason)
   }
 
+  @tree.nodes[@current].status = status
   @move_on()
+}
+
+// Gives the current node as many of these children as fit, and returns its new status.
+fn Growth.add_page(edit self, children: [Item<K, V>], next: Text?) -> Status {
+  room = @budget.max_nodes - @tree.nodes.size
+  for child in children.first_items(room) { @place(child, @current) }
+  if children.size > room { return :node_limit }
+
+  if next is some(cursor) {
+    if not @cursors.add(cursor) { return :repeated_cursor }
+    @cursor = cursor
+    return :loading
+  }
+
+  if @tree.nodes[@current].child_count == 0 { :leaf } else { :complete }
 }
 
 // Adds a node at the end of the tree.
@@ -105,5 +118,7 @@ fn Growth.move_on(edit self) {
     }
 
     @current += 1
+    @cursor = none
+    @cursors = Set()
   }
 }

@@ -6,7 +6,7 @@ fn binary_tree(budget: Budget) -> Tree<Int, Int> {
   var growth = Growth.new(items([1]), budget)
   while growth.needs() is some(request) {
     key = request.parent
-    growth.apply(:page(if key < 100 { items([key * 10, key * 10 + 1]) } else { [] }))
+    growth.apply(:page(if key < 100 { items([key * 10, key * 10 + 1]) } else { [] }, none))
   }
 
   growth.tree

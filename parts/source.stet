@@ -8,7 +8,11 @@ pub data Item<K: Key + Copy + Owned, V: Copy + Owned> {
   is_leaf: Bool = false,
 }
 
-// Asks for the children of one key.
-pub data Request<K: Key + Copy + Owned> { parent: K }
+// Asks for one page of a key's children. The cursor is none for the first page.
+pub data Request<K: Key + Copy + Owned> { parent: K, cursor: Text? = none }
 
-pub type Reply<K: Key + Copy + Owned, V: Copy + Owned> = page(List<Item<K, V>>)
+pub type Reply<K: Key + Copy + Owned, V: Copy + Owned> =
+  // Some children, and the cursor of the next page, or none if this is the last.
+  | page(List<Item<K, V>>, Text?)
+  // The reason goes in the tree. A failure is final, so make any retries before you report it.
+  | failed(Text)

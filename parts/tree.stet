@@ -2,12 +2,14 @@
 
 // Says whether all of a node's children are in the tree, and if not, why.
 pub type Status =
-  | leaf         // The source says that it has no children.
-  | complete     // It has children, and they're all in the tree.
-  | loading      // It's waiting for a reply, or for the nodes before it.
-  | depth_limit  // It's as deep as the budget allows. It may or may not have children.
-  | node_limit   // The tree was full before its children were known to be complete.
-  | cycle        // Its key is also one of its ancestors', and its children are shown there.
+  | leaf             // The source says that it has no children.
+  | complete         // It has children, and they're all in the tree.
+  | loading          // It's waiting for a reply, or for the nodes before it.
+  | depth_limit      // It's as deep as the budget allows. It may or may not have children.
+  | node_limit       // The tree was full before its children were known to be complete.
+  | cycle            // Its key is also one of its ancestors', and its children are shown there.
+  | failed(Text)     // A request for its children failed, for this reason.
+  | repeated_cursor  // One of its pages led back to an earlier one, so they would never end.
 
 pub data Node<K: Key + Copy + Owned, V: Copy + Owned> {
   key: K,

@@ -9,14 +9,28 @@ pub fn start(roots: Str, max_nodes: Size = 100) -> Names {
   Loader.new(items(roots), Budget { max_nodes })
 }
 
-// Returns the next batch's keys, or "" if there's nothing to ask.
-pub fn ask(edit loader: Names, max_size: Int = 100) -> Text {
-  batch = loader.next_batch(max_size) else return ""
-  batch.map(request => request.parent).join(" ")
+// A request is written "a" for the first page of a's children, and "a@2" for the one at cursor 2.
+fn read_request(text: Str) -> Request<Text> {
+  (parent, cursor) = text.cut('@')
+  Request { parent, cursor }
 }
 
-pub fn answer(edit loader: Names, parent: Str, children: Str) {
-  loader.receive(Request<Text> { parent }, :page(items(children)))
+fn write_request(request: Request<Text>) -> Text {
+  if request.cursor is some(cursor) { "{request.parent}@{cursor}" } else { request.parent }
+}
+
+// Returns the next batch, or "" if there's nothing to ask.
+pub fn ask(edit loader: Names, max_size: Int = 100) -> Text {
+  batch = loader.next_batch(max_size) else return ""
+  batch.map(write_request).join(" ")
+}
+
+pub fn answer(edit loader: Names, request: Str, children: Str, next: Str? = none) {
+  loader.receive(read_request(request), :page(items(children), next))
+}
+
+pub fn refuse(edit loader: Names, request: Str, reason: Str) {
+  loader.receive(read_request(request), :failed(reason))
 }
 
 pub fn keys(loader: Names) -> Text { loader.tree().nodes.map(node => node.key).join(" ") }

@@ -1,0 +1,71 @@
+import ./helpers { answer, ask, keys, refuse, start, statuses }
+
+test "the next pages of several parents are fetched together" {
+  var loader = start("a b")
+  expect ask(edit loader) == "a b"
+  answer(edit loader, "b", "e", next: "2")
+  answer(edit loader, "a", "c", next: "2")
+  expect ask(edit loader) == "a@2 b@2 c"
+  answer(edit loader, "b@2", "f")
+  answer(edit loader, "a@2", "d")
+  expect keys(loader) == "a b c d e f" and statuses(loader)[..2] == [:complete, :complete]
+}
+
+test "pages that arrive early are put in their order" {
+  var loader = start("a")
+  expect ask(edit loader) == "a"
+  answer(edit loader, "a@3", "d")
+  expect ask(edit loader) == ""
+  answer(edit loader, "a", "b", next: "2")
+  answer(edit loader, "a@2", "c", next: "3")
+  expect keys(loader) == "a b c d" and ask(edit loader) == "b c d"
+}
+
+test "an empty page only makes a leaf if it's the last" {
+  var loader = start("a")
+  answer(edit loader, "a", "", next: "")
+  expect statuses(loader) == [:loading] and ask(edit loader) == "a@"
+  answer(edit loader, "a@", "")
+  expect statuses(loader) == [:leaf]
+}
+
+test "a page that fills the tree doesn't complete its parent, unless it's the last" {
+  var loader = start("a", max_nodes: 2)
+  answer(edit loader, "a", "b", next: "2")
+  expect statuses(loader) == [:node_limit, :node_limit] and ask(edit loader) == ""
+}
+
+test "pages that go round in a circle are stopped" {
+  var loader = start("z a")
+  expect ask(edit loader) == "z a"
+  answer(edit loader, "a", "b", next: "x")
+  answer(edit loader, "a@x", "", next: "y")
+  answer(edit loader, "a@y", "c", next: each("x", "y"))
+  expect ask(edit loader) == ""
+  answer(edit loader, "z", "")
+  expect keys(loader) == "z a b c" and statuses(loader)[1] == :repeated_cursor
+}
+
+test "a failure is shown wherever its key is, and the rest goes on loading" {
+  var loader = start("a b")
+  refuse(edit loader, "a", "timed out")
+  answer(edit loader, "b", "a")
+  expect loader.is_done() and ask(edit loader) == ""
+  expect statuses(loader) == [:failed("timed out"), :complete, :failed("timed out")]
+}
+
+test "a failure after an empty page isn't a leaf" {
+  var loader = start("a")
+  answer(edit loader, "a", "", next: "2")
+  refuse(edit loader, "a@2", "gone")
+  expect statuses(loader) == [:failed("gone")]
+}
+
+test "the pages before a failure are kept, and those after it aren't" {
+  var loader = start("a")
+  answer(edit loader, "a@3", "d")
+  refuse(edit loader, "a@2", "gone")
+  answer(edit loader, "a", "b", next: "2")
+  expect keys(loader) == "a b" and statuses(loader) == [:failed("gone"), :loading]
+  expect ask(edit loader) == "b"
+}
