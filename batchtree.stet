@@ -38,7 +38,7 @@ pub type Loader<K: Key + Copy + Owned, V: Copy + Owned> {
 }
 
 pub fn Loader.new(roots: [Item<K, V>], budget: Budget) -> Loader<K, V> fails TooManyRoots {
-  Loader { growth: Growth.new(roots, budget), planner: Planner.new(), replies: Map() }
+  Loader { growth: Growth.new(roots, budget), planner: Planner.new(roots.size), replies: Map() }
 }
 
 // Returns requests to fetch together, shallowest first. Each is only handed out once, so several

@@ -1,11 +1,17 @@
 // Decides what to ask for next. It affects how much is fetched, and never what the tree holds.
+//
+// Replies that are waiting for their turn have a hold on the node budget. The planner counts them,
+// and doesn't ask for a page that it can already tell would find the tree full.
 import ./growth { Growth }
 import ./source { Reply, Request }
+import ./tree { Node }
 
 // How far one key's pages have been followed.
 type Listing<K: Key + Copy + Owned> {
-  first_place: Size,     // The position of the first node that needs these pages.
-  missing: Request<K>?,  // The first page with no reply, or none if the pages have ended.
+  first_place: Size,      // The position of the first node that needs these pages.
+  place_count: Size = 0,  // How many nodes before the horizon use them.
+  child_count: Size = 0,  // How many children they have given so far.
+  missing: Request<K>?,   // The first page with no reply, or none if the pages have ended.
   cursors: Set<Text> = Set(),
 }
 
@@ -13,13 +19,17 @@ type Listing<K: Key + Copy + Owned> {
 type Due<K: Key + Copy + Owned> { place: Size, request: Request<K> }
 
 pub type Planner<K: Key + Copy + Owned> {
-  // The nodes before this position have been considered.
+  // Pages are only asked for on behalf of the nodes before this position.
   horizon: Size = 0,
+  // The number of roots, plus the children that the nodes before the horizon are known to have.
+  forecast: Int,
+  // Replies only add children, so a node that the horizon has given up never gets another chance.
+  has_retreated: Bool = false,
   listings: Map<K, Listing<K>> = Map(),
   due: Heap<Due<K>> = Heap(),
 }
 
-pub fn Planner.new() -> Planner<K> { Planner {} }
+pub fn Planner.new(root_count: Size) -> Planner<K> { Planner { forecast: root_count } }
 
 // Returns the request that the tree will need soonest, of those that haven't been made or answered.
 pub fn Planner.next<K: Key + Copy + Owned, V: Copy + Owned>(
@@ -27,19 +37,52 @@ pub fn Planner.next<K: Key + Copy + Owned, V: Copy + Owned>(
   growth: Growth<K, V>,
   replies: Map<Request<K>, Reply<K, V>>,
 ) -> Request<K>? {
+  if growth.needs() is none { return none }
   loop {
+    // This stops short of the node that the tree is waiting on, since the tree isn't full there.
+    while @forecast >= growth.budget.max_nodes { @retreat(growth.tree.nodes[@horizon - 1]) }
+
     while @due.pop(is_sooner) is some(due) {
-      if not replies.has(due.request) { return due.request }
+      if due.place < @horizon and not replies.has(due.request) { return due.request }
     }
 
-    node = try growth.tree.nodes.get(@horizon)
-    if node.status is :loading and not @listings.has(node.key) {
+    if @has_retreated { return none }
+    @advance(try growth.tree.nodes.get(@horizon), replies)
+  }
+}
+
+// Moves the horizon past the node that it's at.
+fn Planner.advance<K: Key + Copy + Owned, V: Copy + Owned>(
+  edit self,
+  node: Node<K, V>,
+  replies: Map<Request<K>, Reply<K, V>>,
+) {
+  if node.status is :loading {
+    if not @listings.has(node.key) {
       @listings[node.key] = Listing { first_place: @horizon, missing: Request { parent: node.key } }
       @follow(node.key, replies)
     }
 
-    @horizon += 1
+    edit listing = @listings[node.key]
+    listing.place_count += 1
+    @forecast += listing.child_count
+  } else {
+    @forecast += node.child_count
   }
+
+  @horizon += 1
+}
+
+// Moves the horizon back over the node before it, which can't use another page.
+fn Planner.retreat<K: Key + Copy + Owned, V: Copy + Owned>(edit self, node: Node<K, V>) {
+  if node.status is :loading {
+    edit listing = @listings[node.key]
+    listing.place_count -= 1
+    @forecast -= listing.child_count
+  }
+
+  @horizon -= 1
+  @has_retreated = true
 }
 
 // Call this once a request's reply is in `replies`, since it may lead to another page.
@@ -66,7 +109,10 @@ fn Planner.follow<K: Key + Copy + Owned, V: Copy + Owned>(
       return
     }
 
-    if reply is :page(_, some(cursor)) and listing.cursors.add(cursor) {
+    :page(children, next) = reply else return
+    listing.child_count += children.size
+    @forecast += children.size * listing.place_count
+    if next is some(cursor) and listing.cursors.add(cursor) {
       listing.missing = Request { parent: key, cursor }
     }
   }

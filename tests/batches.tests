@@ -67,3 +67,26 @@ test "a second reply to a request is refused" {
   answer(edit loader, "a", "")
   expect keys(loader) == "a b c"
 }
+
+test "nothing is asked for once the tree is full" {
+  var loader = start("a b c", max_nodes: 4)
+  expect ask(edit loader, 1) == "a"
+  answer(edit loader, "a", "d")
+  expect ask(edit loader) == ""
+}
+
+test "a page isn't asked for if the replies ahead of it will fill the tree" {
+  var loader = start("a b c d", max_nodes: 7)
+  expect ask(edit loader, 3) == "a b c"
+  answer(edit loader, "b", "e", next: "2")
+  answer(edit loader, "c", "f g", next: "2")
+  expect ask(edit loader) == "b@2"
+}
+
+test "a repeated key's children count once for each place" {
+  var loader = start("a b b c", max_nodes: 8)
+  expect ask(edit loader) == "a b c"
+  answer(edit loader, "c", "", next: "2")
+  answer(edit loader, "b", "d e")
+  expect ask(edit loader) == ""
+}
