@@ -11,6 +11,24 @@ pub type Status =
   | failed(Text)     // A request for its children failed, for this reason.
   | repeated_cursor  // One of its pages led back to an earlier one, so they would never end.
 
+// Whether the node may have children that aren't shown under it.
+pub fn Status.is_unfinished(self) -> Bool { self is not (:leaf | :complete) }
+
+Status is Shown {
+  fn text(self) -> Text {
+    match self {
+      :leaf => "leaf"
+      :complete => "complete"
+      :loading => "loading"
+      :depth_limit => "depth limit"
+      :node_limit => "node limit"
+      :cycle => "cycle"
+      :failed(reason) => "failed: {reason}"
+      :repeated_cursor => "repeated cursor"
+    }
+  }
+}
+
 pub data Node<K: Key + Copy + Owned, V: Copy + Owned> {
   key: K,
   value: V,
@@ -34,4 +52,34 @@ pub fn Tree.children(self, node: Node<K, V>) -> [Node<K, V>] {
   from self
 
   @nodes[node.first_child..node.first_child + node.child_count]
+}
+
+pub fn Tree.parent(self, node: Node<K, V>) -> read Node<K, V>? {
+  from self
+
+  @nodes[try node.parent]
+}
+
+// Returns every node in the order of an outline, where each is followed by all that's under it.
+pub fn Tree.depth_first(self) -> List<read Node<K, V>> {
+  var ordered = List<read Node<K, V>>(), stack = List<read Node<K, V>>()
+  for root in reverse @roots() { stack.push(root) }
+  while stack.pop() is some(node) {
+    ordered.push(node)
+    for child in reverse @children(node) { stack.push(child) }
+  }
+
+  ordered
+}
+
+// Returns a line for each node, indented by its depth. An unfinished one's says why it stopped.
+pub fn Tree.outline(self, label: fn(Node<K, V>) -> Text) -> Text {
+  var text = ""
+  for node in @depth_first() {
+    text.add("  ".repeat(node.depth) + label(node))
+    if node.status.is_unfinished() { text.add(" [{node.status}]") }
+    text.add("\n")
+  }
+
+  text
 }

@@ -1,0 +1,35 @@
+import ./helpers { Names, answer, refuse, start }
+
+fn partly_loaded() -> Names {
+  var loader = start("a b")
+  answer(edit loader, "a", "c d")
+  refuse(edit loader, "b", "forbidden")
+  answer(edit loader, "c", "a e")
+  answer(edit loader, "d", "")
+  loader
+}
+
+test "depth_first puts each node before all that's under it" {
+  loader = partly_loaded()
+  expect loader.tree().depth_first().map(node => node.key).join(" ") == "a c a e d b"
+}
+
+test "a node leads to its parent" {
+  loader = partly_loaded()
+  tree = loader.tree()
+  expect tree.nodes.map(node => tree.parent(node)?.key else "-").join(" ") == "- - a a c c"
+}
+
+test "an outline marks the unfinished branches, and no others" {
+  expect partly_loaded().tree().outline(node => node.key) == """
+    a
+      c
+        a [cycle]
+        e [loading]
+      d
+    b [failed: forbidden]
+
+    """
+}
+
+expect start("").tree().outline(node => node.key) == ""
