@@ -1,0 +1,68 @@
+// Loads large trees of awkward shapes. Work that grew with the square of their size would take
+// hours.
+import batchtree { Budget, Item, Loader, Reply, Request }
+
+const million = 1_000_000
+
+type Answer = Reply<Int, Int>
+data Unexpected { shape: Text, nodes: Size, requests: Size }
+
+fn page(first: Int, count: Size, take next: Text? = none) -> Answer {
+  :page(List.filled_by(count, i => Item { key: first + i, value: 0 }), next)
+}
+
+fn page_number(request: Request<Int>) -> Int {
+  (request.cursor else "0").to_int() else panic("a cursor is a page's number")
+}
+
+// Grows a tree of a million nodes from the root 0. It takes every batch that's ready, and then
+// answers them backward, so that most replies have to wait.
+fn load(shape: Str, batch_size: Int, max_requests: Size, source: fn(Request<Int>) -> Answer) {
+  started = Clock.monotonic()
+  var loader = Loader.new([Item { key: 0, value: 0 }], Budget { max_nodes: million })
+  var requests = 0, rounds = 0
+  while not loader.is_done() {
+    var in_flight = List<Request<Int>>()
+    while loader.next_batch(batch_size) is some(batch) { in_flight.append(batch) }
+    if in_flight.is_empty() { break }
+    for request in reverse in_flight { loader.receive(request, source(request)) }
+    requests += in_flight.size
+    rounds += 1
+  }
+
+  nodes = loader.tree().depth_first().size
+  if not loader.is_done() or nodes != million or requests > max_requests {
+    fail Unexpected { shape, nodes, requests }
+  }
+
+  Console.print("{shape}: {requests} requests, {rounds} rounds, {Clock.monotonic() - started}")
+}
+
+fn main() {
+  load("bushy", 100, 111_111, request => page(request.parent * 10 + 1, 10))
+  load("chain", 100, million, request => page(request.parent + 1, 1))
+  load("wide", 1, million, request => if request.parent == 0 {
+    page(1, million - 2)
+  } else {
+    page(million, if request.parent == million - 2 { 1 } else { 0 })
+  })
+
+  // Each of 1,000 parents has pages without end. Following them all would take ten million
+  // requests.
+  load("endless pages", 100, 100_000, request => if request.parent == 0 {
+    page(1, 1000)
+  } else {
+    number = page_number(request)
+    page((request.parent * million + number) * 100, 100, "{number + 1}")
+  })
+
+  // Each level has two keys, and both are children of both keys above them.
+  load("diamonds", 100, 40, request => page(request.parent / 2 * 2 + 2, 2))
+  load("all linked to all", 100, 30, _ => page(0, 30))
+
+  // This is the worst shape for finding cycles: nearly every node takes a climb to the root.
+  load("1,000 levels that link home", 100, 1000, request => {
+    next = Item { key: request.parent + 1, value: 0 }
+    :page([next] + List.filled(999, Item { key: 0, value: 0 }), none)
+  })
+}
