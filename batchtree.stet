@@ -36,8 +36,27 @@ pub type Loader<K: Key + Copy + Owned, V: Copy + Owned> {
   // Replies wait here for their turn, and stay in case their key comes up again.
   replies: Map<Request<K>, Reply<K, V>>,
 }
+  claim @growth.is_sound()
+  claim every method { @growth.budget == old @growth.budget }
+
+  // The budgets are never exceeded.
+  claim @growth.tree.nodes.size <= @growth.budget.max_nodes
+  claim if @growth.budget.max_depth is some(max_depth) {
+    every node in @growth.tree.nodes { node.depth <= max_depth }
+  }
+
+  // A branch is only cut for room if the tree is full, and has nothing deeper than what was cut.
+  claim every cut in @growth.tree.nodes {
+    if cut.status is :node_limit {
+      @growth.tree.nodes.size == @growth.budget.max_nodes
+        and every node in @growth.tree.nodes { node.depth <= cut.depth + 1 }
+    }
+  }
 
 pub fn Loader.new(roots: [Item<K, V>], budget: Budget) -> Loader<K, V> fails TooManyRoots {
+  claim fails == (roots.size > budget.max_nodes)
+  claim if succeeds { result.growth.budget == budget }
+
   Loader { growth: Growth.new(roots, budget), planner: Planner.new(roots.size), replies: Map() }
 }
 
@@ -60,12 +79,18 @@ pub fn Loader.receive(edit self, request: Request<K>, take reply: Reply<K, V>)
   @replies[request] = reply
   @planner.note_reply(request, @replies)
   while @growth.needs() is some(needed) and @replies.get(needed) is some(next) {
+    invariant @growth.is_sound() and @growth.budget == old @growth.budget
+
     @growth.apply(next)
   }
 }
 
 // Whether the tree is final. Any requests that are still in flight can then be dropped.
-pub fn Loader.is_done(self) -> Bool { @growth.needs() is none }
+pub fn Loader.is_done(self) -> Bool {
+  claim result == every node in @tree().nodes { node.status is not :loading }
+
+  @growth.needs() is none
+}
 
 // Returns the tree so far. Until the load is done, some of its nodes are `:loading`.
 pub fn Loader.tree(self) -> read Tree<K, V> { @growth.tree }

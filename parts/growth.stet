@@ -30,12 +30,22 @@ pub type Growth<K: Key + Copy + Owned, V: Copy + Owned> {
 }
 
 pub fn Growth.new(roots: [Item<K, V>], budget: Budget) -> Growth<K, V> fails TooManyRoots {
+  claim fails == (roots.size > budget.max_nodes)
+  claim if succeeds { result.budget == budget and result.is_sound() }
+
   if roots.size > budget.max_nodes {
     fail TooManyRoots { roots: roots.size, max_nodes: budget.max_nodes }
   }
 
   var growth = Growth<K, V> { budget, tree: Tree { nodes: [], root_count: roots.size } }
-  for root in roots { growth.place(root, none) }
+  for at, root in roots {
+    invariant growth.budget == budget and growth.current == 0 and growth.tree.nodes.size == at
+    invariant growth.is_in_order()
+    invariant every node in growth.tree.nodes { node.depth == 0 and node.status is not :node_limit }
+
+    growth.place(root, none)
+  }
+
   growth.move_on()
   growth
 }
@@ -47,7 +57,8 @@ pub fn Growth.needs(self) -> Request<K>? {
 
 // Takes the reply to the request that `needs` returns.
 pub fn Growth.apply(edit self, reply: Reply<K, V>) {
-  require @current < @tree.nodes.size
+  proved require @is_sound() and @needs() is not none
+  claim @is_sound() and @budget == old @budget
 
   status: Status = match reply {
     :page(children, next) => @add_page(children, next)
@@ -60,8 +71,20 @@ pub fn Growth.apply(edit self, reply: Reply<K, V>) {
 
 // Gives the current node as many of these children as fit, and returns its new status.
 fn Growth.add_page(edit self, children: [Item<K, V>], next: Text?) -> Status {
+  proved require @is_in_order() and @is_open(@current)
+  claim @is_in_order() and @is_open(@current)
+  claim @budget == old @budget and @current == old @current
+  claim if result is :node_limit { @tree.nodes.size == @budget.max_nodes }
+
   room = @budget.max_nodes - @tree.nodes.size
-  for child in children.first_items(room) { @place(child, @current) }
+  for at, child in children.first_items(room) {
+    invariant @is_in_order() and @is_open(@current)
+    invariant @budget == old @budget and @current == old @current
+    invariant @tree.nodes.size == old @tree.nodes.size + at
+
+    @place(child, @current)
+  }
+
   if children.size > room { return :node_limit }
 
   if next is some(cursor) {
@@ -110,8 +133,13 @@ fn Growth.has_ancestor(self, key: K, parent: Size?) -> Bool {
 
 // Moves to the next node that's loading. If the tree is full, it stops all such nodes instead.
 fn Growth.move_on(edit self) {
+  proved require @is_in_order()
+  claim @is_sound() and @budget == old @budget
+
   is_full = @tree.nodes.size == @budget.max_nodes
   while edit @tree.nodes.get(@current) is some(node) {
+    invariant @is_in_order() and @budget == old @budget and @tree.nodes.size == old @tree.nodes.size
+
     if node.status is :loading {
       if not is_full { return }
       node.status = :node_limit
@@ -121,4 +149,43 @@ fn Growth.move_on(edit self) {
     @cursor = none
     @cursors = Set()
   }
+}
+
+// What holds between one reply and the next.
+pub spec fn Growth.is_sound(self) -> Bool {
+  @is_in_order() and (@current == @tree.nodes.size or @is_open(@current))
+}
+
+spec fn Growth.is_open(self, at: Int) -> Bool {
+  0 <= at < @tree.nodes.size and @tree.nodes[at].status is :loading
+}
+
+// What also holds while a reply is being applied.
+spec fn Growth.is_in_order(self) -> Bool {
+  nodes = @tree.nodes
+  @current <= nodes.size <= @budget.max_nodes
+    and (every i in 0..nodes.size {
+      every j in i..nodes.size { nodes[i].depth <= nodes[j].depth }
+    })
+    and every at, node in nodes {
+      (if @budget.max_depth is some(max_depth) {
+        node.depth <= max_depth and if node.status is :loading { node.depth < max_depth }
+      })
+        and is_below_its_parent(nodes, at)
+        and (if node.status is :loading { at >= @current })
+        and (if node.status is :node_limit { nodes.size == @budget.max_nodes })
+        and if node.status is :loading | :node_limit {
+          nodes[nodes.size - 1].depth <= node.depth + 1
+        }
+    }
+}
+
+// Ties a node's depth to the tree's links.
+spec fn is_below_its_parent<K: Key + Copy + Owned, V: Copy + Owned>(
+  nodes: [Node<K, V>],
+  at: Int,
+) -> Bool {
+  node = nodes.get(at) else return false
+  parent = node.parent else return node.depth == 0
+  parent < at and node.depth == nodes[parent].depth + 1
 }
