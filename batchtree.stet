@@ -5,6 +5,8 @@
 
 pub module
 
+part proofs/order
+
 import ./parts/growth { Growth }
 import ./parts/planner { Planner }
 import ./parts/source
@@ -35,9 +37,17 @@ pub type Loader<K: Key + Copy + Owned, V: Copy + Owned> {
   planner: Planner<K>,
   // Replies wait here for their turn, and stay in case their key comes up again.
   replies: Map<Request<K>, Reply<K, V>>,
+  roots: ProofOnly<List<Item<K, V>>>,
+  history: ProofOnly<List<Growth<K, V>>>,  // Each state that `growth` has been in.
 }
   claim @growth.is_sound()
-  claim every method { @growth.budget == old @growth.budget }
+  claim every method {
+    @growth.budget == old @growth.budget and identical(@roots, old @roots)
+  }
+
+  // The tree comes from the roots and the replies alone, and has gone as far as they allow.
+  claim is_history(@history, @roots, @replies, @growth)
+  claim if @growth.needs() is some(needed) { not @replies.has(needed) }
 
   // The budgets are never exceeded.
   claim @growth.tree.nodes.size <= @growth.budget.max_nodes
@@ -55,14 +65,27 @@ pub type Loader<K: Key + Copy + Owned, V: Copy + Owned> {
 
 pub fn Loader.new(roots: [Item<K, V>], budget: Budget) -> Loader<K, V> fails TooManyRoots {
   claim fails == (roots.size > budget.max_nodes)
-  claim if succeeds { result.growth.budget == budget }
+  claim if succeeds {
+    result.growth.budget == budget and identical(result.roots, roots)
+  }
 
-  Loader { growth: Growth.new(roots, budget), planner: Planner.new(roots.size), replies: Map() }
+  claim if succeeds { result.replies.is_empty() }
+
+  first = Growth.new(roots, budget)
+  Loader {
+    growth: first,
+    planner: Planner.new(roots.size),
+    replies: Map(),
+    roots: proof_only(roots),
+    history: proof_only([first]),
+  }
 }
 
 // Returns requests to fetch together, shallowest first. Each is only handed out once, so several
 // batches can be in flight. Returns none if the load is done, or is waiting for replies.
 pub fn Loader.next_batch(edit self, max_size: BatchSize) -> List<Request<K>>? {
+  claim identical(@replies, old @replies)
+
   var batch = List<Request<K>>()
   while batch.size < max_size and @planner.next(@growth, @replies) is some(request) {
     batch.push(request)
@@ -75,13 +98,26 @@ pub fn Loader.next_batch(edit self, max_size: BatchSize) -> List<Request<K>>? {
 // asked for, as from a cache, or after the load is done.
 pub fn Loader.receive(edit self, request: Request<K>, take reply: Reply<K, V>)
     fails AlreadyAnswered {
+  claim fails == (old @replies).has(request)
+  claim if fails {
+    identical(self, old self)
+  } else {
+    identical(@replies.get(request), some(old reply))
+  }
+
+  claim every other: Request<K> {
+    other == request or identical(@replies.get(other), (old @replies).get(other))
+  }
+
   if @replies.has(request) { fail AlreadyAnswered {} }
   @replies[request] = reply
   @planner.note_reply(request, @replies)
   while @growth.needs() is some(needed) and @replies.get(needed) is some(next) {
     invariant @growth.is_sound() and @growth.budget == old @growth.budget
+    invariant is_history(@history, @roots, @replies, @growth)
 
     @growth.apply(next)
+    @history = proof_only(@history + [@growth])
   }
 }
 
