@@ -5,11 +5,11 @@
 
 pub module
 
-part proofs/order
+part proofs/leaves, proofs/order
 
 import ./parts/growth { Growth }
 import ./parts/planner { Planner }
-import ./parts/source
+import ./parts/source { cursor_after, is_ended, item_count, items_of }
 import ./parts/tree
 
 pub type Item<K: Key + Copy + Owned, V: Copy + Owned> = source.Item<K, V>
@@ -48,6 +48,9 @@ pub type Loader<K: Key + Copy + Owned, V: Copy + Owned> {
   // The tree comes from the roots and the replies alone, and has gone as far as they allow.
   claim is_history(@history, @roots, @replies, @growth)
   claim if @growth.needs() is some(needed) { not @replies.has(needed) }
+
+  // Each node has taken its own key's pages, in their order.
+  claim is_from_source(@growth, @roots, @replies)
 
   // The budgets are never exceeded.
   claim @growth.tree.nodes.size <= @growth.budget.max_nodes
@@ -115,8 +118,11 @@ pub fn Loader.receive(edit self, request: Request<K>, take reply: Reply<K, V>)
   while @growth.needs() is some(needed) and @replies.get(needed) is some(next) {
     invariant @growth.is_sound() and @growth.budget == old @growth.budget
     invariant is_history(@history, @roots, @replies, @growth)
+    invariant is_from_source(@growth, @roots, @replies)
 
+    spec before = @growth
     @growth.apply(next)
+    proof stays_from_source(before, @growth, needed, next, @roots, @replies)
     @history = proof_only(@history + [@growth])
   }
 }

@@ -2,7 +2,9 @@
 //
 // A Growth names the one reply that it needs next, and sees no other. That's why the order in which
 // replies arrive can't change the tree, and why shallower nodes get the budget first.
-import ./source { Item, Reply, Request }
+part growth_rules
+
+import ./source { Item, Reply, Request, cursor_after, is_ended, item_count, items_of }
 import ./tree { Node, Status, Tree }
 
 pub data Budget {
@@ -21,17 +23,22 @@ pub type Growth<K: Key + Copy + Owned, V: Copy + Owned> {
   pub readonly budget: Budget,
   pub readonly tree: Tree<K, V>,
   // The position of the first node that's loading, or the tree's size if none is.
-  current: Size = 0,
+  pub readonly current: Size = 0,
   // The cursor of the page that the current node needs, and all that it has been given so far.
   cursor: Text? = none,
   cursors: Set<Text> = Set(),
   // The position of the first node with each key, where the search for a cycle can stop.
   first_places: Map<K, Size> = Map(),
+  // For each node, the replies that have been applied to it.
+  pub readonly taken: ProofOnly<List<List<Reply<K, V>>>> = proof_only([]),
 }
 
 pub fn Growth.new(roots: [Item<K, V>], budget: Budget) -> Growth<K, V> fails TooManyRoots {
   claim fails == (roots.size > budget.max_nodes)
   claim if succeeds { result.budget == budget and result.is_sound() }
+  claim if succeeds {
+    result.tree.nodes.size == roots.size and result.are_fresh(0, roots)
+  }
 
   if roots.size > budget.max_nodes {
     fail TooManyRoots { roots: roots.size, max_nodes: budget.max_nodes }
@@ -42,6 +49,7 @@ pub fn Growth.new(roots: [Item<K, V>], budget: Budget) -> Growth<K, V> fails Too
     invariant growth.budget == budget and growth.current == 0 and growth.tree.nodes.size == at
     invariant growth.is_in_order()
     invariant every node in growth.tree.nodes { node.depth == 0 and node.status is not :node_limit }
+    invariant growth.is_accounted_for() and growth.cursor is none and growth.are_fresh(0, roots)
 
     growth.place(root, none)
   }
@@ -59,6 +67,7 @@ pub fn Growth.needs(self) -> Request<K>? {
 pub fn Growth.apply(edit self, reply: Reply<K, V>) {
   proved require @is_sound() and @needs() is not none
   claim @is_sound() and @budget == old @budget
+  claim @has_taken(old self, reply)
 
   status: Status = match reply {
     :page(children, next) => @add_page(children, next)
@@ -66,21 +75,33 @@ pub fn Growth.apply(edit self, reply: Reply<K, V>) {
   }
 
   @tree.nodes[@current].status = status
+  @taken = proof_only(@taken.with_item_at(@current, @taken[@current] + [reply]))
   @move_on()
 }
 
 // Gives the current node as many of these children as fit, and returns its new status.
 fn Growth.add_page(edit self, children: [Item<K, V>], next: Text?) -> Status {
-  proved require @is_in_order() and @is_open(@current)
+  proved require @is_sound() and @is_open(@current)
   claim @is_in_order() and @is_open(@current)
   claim @budget == old @budget and @current == old @current
   claim if result is :node_limit { @tree.nodes.size == @budget.max_nodes }
+  claim @has_added(old self, children)
+  claim if result is :leaf | :complete | :loading {
+    @tree.nodes.size == old @tree.nodes.size + children.size
+  }
+
+  claim if result is :leaf | :complete {
+    next is none and (result is :leaf) == (@tree.nodes[@current].child_count == 0)
+  }
+
+  claim if result is :loading { next is not none and @cursor == next }
 
   room = @budget.max_nodes - @tree.nodes.size
   for at, child in children.first_items(room) {
     invariant @is_in_order() and @is_open(@current)
     invariant @budget == old @budget and @current == old @current
     invariant @tree.nodes.size == old @tree.nodes.size + at
+    invariant @has_added(old self, children)
 
     @place(child, @current)
   }
@@ -117,6 +138,7 @@ fn Growth.place(edit self, item: Item<K, V>, parent: Size?) {
 
   _ = @first_places.get_or_insert(item.key, @tree.nodes.size)
   @tree.nodes.push(Node { key: item.key, value: item.value, depth, status, parent })
+  @taken = proof_only(@taken + [[]])
 }
 
 // Whether `parent`, or a node above it, has this key.
@@ -133,12 +155,14 @@ fn Growth.has_ancestor(self, key: K, parent: Size?) -> Bool {
 
 // Moves to the next node that's loading. If the tree is full, it stops all such nodes instead.
 fn Growth.move_on(edit self) {
-  proved require @is_in_order()
+  proved require @is_in_order() and @is_accounted_for()
   claim @is_sound() and @budget == old @budget
+  claim @has_only_cut(old self)
 
   is_full = @tree.nodes.size == @budget.max_nodes
   while edit @tree.nodes.get(@current) is some(node) {
     invariant @is_in_order() and @budget == old @budget and @tree.nodes.size == old @tree.nodes.size
+    invariant @is_accounted_for() and @has_only_cut(old self)
 
     if node.status is :loading {
       if not is_full { return }
@@ -149,43 +173,4 @@ fn Growth.move_on(edit self) {
     @cursor = none
     @cursors = Set()
   }
-}
-
-// What holds between one reply and the next.
-pub spec fn Growth.is_sound(self) -> Bool {
-  @is_in_order() and (@current == @tree.nodes.size or @is_open(@current))
-}
-
-spec fn Growth.is_open(self, at: Int) -> Bool {
-  0 <= at < @tree.nodes.size and @tree.nodes[at].status is :loading
-}
-
-// What also holds while a reply is being applied.
-spec fn Growth.is_in_order(self) -> Bool {
-  nodes = @tree.nodes
-  @current <= nodes.size <= @budget.max_nodes
-    and (every i in 0..nodes.size {
-      every j in i..nodes.size { nodes[i].depth <= nodes[j].depth }
-    })
-    and every at, node in nodes {
-      (if @budget.max_depth is some(max_depth) {
-        node.depth <= max_depth and if node.status is :loading { node.depth < max_depth }
-      })
-        and is_below_its_parent(nodes, at)
-        and (if node.status is :loading { at >= @current })
-        and (if node.status is :node_limit { nodes.size == @budget.max_nodes })
-        and if node.status is :loading | :node_limit {
-          nodes[nodes.size - 1].depth <= node.depth + 1
-        }
-    }
-}
-
-// Ties a node's depth to the tree's links.
-spec fn is_below_its_parent<K: Key + Copy + Owned, V: Copy + Owned>(
-  nodes: [Node<K, V>],
-  at: Int,
-) -> Bool {
-  node = nodes.get(at) else return false
-  parent = node.parent else return node.depth == 0
-  parent < at and node.depth == nodes[parent].depth + 1
 }

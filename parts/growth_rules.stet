@@ -1,0 +1,116 @@
+// The terms that Growth's claims use. None of this is compiled.
+part of growth
+
+// What holds between one reply and the next.
+pub spec fn Growth.is_sound(self) -> Bool {
+  @is_in_order() and @is_accounted_for() and (@current == @tree.nodes.size or @is_open(@current))
+}
+
+spec fn Growth.is_open(self, at: Int) -> Bool {
+  0 <= at < @tree.nodes.size and @tree.nodes[at].status is :loading
+}
+
+// What also holds while a reply is being applied.
+spec fn Growth.is_in_order(self) -> Bool {
+  nodes = @tree.nodes
+  @current <= nodes.size <= @budget.max_nodes
+    and (every i in 0..nodes.size {
+      every j in i..nodes.size { nodes[i].depth <= nodes[j].depth }
+    })
+    and every at, node in nodes {
+      (if @budget.max_depth is some(max_depth) {
+        node.depth <= max_depth and if node.status is :loading { node.depth < max_depth }
+      })
+        and is_below_its_parent(nodes, at)
+        and (if node.status is :loading { at >= @current })
+        and (if node.status is :node_limit { nodes.size == @budget.max_nodes })
+        and if node.status is :loading | :node_limit {
+          nodes[nodes.size - 1].depth <= node.depth + 1
+        }
+    }
+}
+
+// Ties a node's depth to the tree's links.
+spec fn is_below_its_parent<K: Key + Copy + Owned, V: Copy + Owned>(
+  nodes: [Node<K, V>],
+  at: Int,
+) -> Bool {
+  node = nodes.get(at) else return false
+  parent = node.parent else return node.depth == 0
+  parent < at and node.depth == nodes[parent].depth + 1
+}
+
+// Each node's status and children follow from the replies that it has taken.
+spec fn Growth.is_accounted_for(self) -> Bool {
+  @taken.size == @tree.nodes.size
+    and (if @current < @taken.size and @is_open(@current) {
+      @cursor == cursor_after(@taken[@current])
+    })
+    and every at, node in @tree.nodes {
+      pages = @taken[at]
+      (if at > @current { pages.size == 0 })
+        and (if node.status is :leaf | :complete | :loading {
+          node.child_count == item_count(pages)
+        })
+        and (if node.status is :loading { pages.size == 0 or cursor_after(pages) is not none })
+        and (if node.status is :leaf {
+          node.child_count == 0 and (pages.size == 0 or is_ended(pages))
+        })
+        and (if node.status is :complete { node.child_count > 0 and is_ended(pages) })
+    }
+}
+
+// The nodes from `start` on were made from these items, and have taken no replies.
+pub spec fn Growth.are_fresh(self, start: Int, items: [Item<K, V>]) -> Bool {
+  0 <= start
+    and @tree.nodes.size - start <= items.size
+    and @taken.size == @tree.nodes.size
+    and every at in start..@tree.nodes.size {
+      node = @tree.nodes[at]
+      node.key == items[at - start].key
+        and node.child_count == 0
+        and @taken[at].size == 0
+        and node.status is not :complete
+        and (node.status is :leaf) == items[at - start].is_leaf
+    }
+}
+
+// All that has changed is that the current node has gained the first of these children.
+spec fn Growth.has_added(self, before: Growth<K, V>, children: [Item<K, V>]) -> Bool {
+  added = @tree.nodes.size - before.tree.nodes.size
+  added >= 0
+    and before.taken.size == before.tree.nodes.size
+    and @are_fresh(before.tree.nodes.size, children)
+    and every at, node in before.tree.nodes {
+      @tree.nodes[at].key == node.key
+        and @tree.nodes[at].status == node.status
+        and @tree.nodes[at].child_count
+          == node.child_count + (if at == @current { added } else { 0 })
+        and identical(@taken[at], before.taken[at])
+    }
+}
+
+// All that has changed in the tree is that some nodes which were loading have been cut for room.
+spec fn Growth.has_only_cut(self, before: Growth<K, V>) -> Bool {
+  identical(@taken, before.taken)
+    and @tree.nodes.size == before.tree.nodes.size
+    and every at, node in before.tree.nodes {
+      identical(@tree.nodes[at], node)
+        or (node.status is :loading
+          and identical(@tree.nodes[at], Node { ..node, status: :node_limit }))
+    }
+}
+
+// The reply has gone to the node that needed it, and any new nodes are its items.
+pub spec fn Growth.has_taken(self, before: Growth<K, V>, reply: Reply<K, V>) -> Bool {
+  before.taken.size == before.tree.nodes.size <= @tree.nodes.size
+    and @are_fresh(before.tree.nodes.size, items_of(reply))
+    and every at, node in before.tree.nodes {
+      @tree.nodes[at].key == node.key
+        and (if at != before.current and @tree.nodes[at].status is :leaf { node.status is :leaf })
+        and identical(
+          @taken[at],
+          if at == before.current { before.taken[at] + [reply] } else { before.taken[at] },
+        )
+    }
+}

@@ -1,0 +1,136 @@
+// Proves that a branch is only shown as finished if it is.
+part of batchtree
+
+// If a key's pages end in a failure, no node with that key is a leaf or complete, unless the source
+// itself marked the key as a leaf.
+pub proof fn failure_is_never_hidden<K: Key + Copy + Owned, V: Copy + Owned>(
+  loader: Loader<K, V>,
+  at: Size,
+  pages: [Reply<K, V>],
+) {
+  require at < loader.tree().nodes.size
+  require is_listing(pages, loader.tree().nodes[at].key, loader.replies)
+  require pages.last() is some(:failed(_))
+  require not is_marked_leaf(loader.tree().nodes[at].key, loader.roots, loader.replies)
+
+  claim loader.tree().nodes[at].status is not (:leaf | :complete)
+
+  taken = loader.growth.taken[at]
+  listings_agree(
+    pages,
+    taken,
+    loader.tree().nodes[at].key,
+    loader.replies,
+    min(pages.size, taken.size),
+  )
+}
+
+// Such a node has had its key's last page, and has as many children as all of its pages gave.
+pub proof fn finished_is_whole<K: Key + Copy + Owned, V: Copy + Owned>(
+  loader: Loader<K, V>,
+  at: Size,
+) {
+  require at < loader.tree().nodes.size
+  require loader.tree().nodes[at].status is :leaf | :complete
+  require not is_marked_leaf(loader.tree().nodes[at].key, loader.roots, loader.replies)
+
+  spec node = loader.tree().nodes[at]
+  spec pages = loader.growth.taken[at]
+
+  claim is_listing(pages, node.key, loader.replies) and is_ended(pages)
+  claim node.child_count == item_count(pages) and (node.status is :leaf) == (node.child_count == 0)
+}
+
+proof fn stays_from_source<K: Key + Copy + Owned, V: Copy + Owned>(
+  before: Growth<K, V>,
+  after: Growth<K, V>,
+  request: Request<K>,
+  reply: Reply<K, V>,
+  roots: [Item<K, V>],
+  replies: Map<Request<K>, Reply<K, V>>,
+) {
+  require before.is_sound() and is_from_source(before, roots, replies)
+  require before.needs() == request and identical(replies.get(request), some(reply))
+  require after.has_taken(before, reply)
+
+  claim is_from_source(after, roots, replies)
+
+  pages = before.taken[before.current]
+  listing_grows(pages, reply, request.parent, replies)
+  prove every at, node in after.tree.nodes { is_listing(after.taken[at], node.key, replies) } by {
+    prove is_listing(after.taken[at], node.key, replies) by { cases at < before.tree.nodes.size }
+  }
+
+  prove every at in before.tree.nodes.size..after.tree.nodes.size {
+    if after.tree.nodes[at].status is :leaf {
+      marks_leaf(items_of(reply), after.tree.nodes[at].key)
+    }
+  }
+}
+
+proof fn listing_grows<K: Key + Copy + Owned, V: Copy + Owned>(
+  pages: [Reply<K, V>],
+  reply: Reply<K, V>,
+  key: K,
+  replies: Map<Request<K>, Reply<K, V>>,
+) {
+  require is_listing(pages, key, replies) and (pages.size == 0 or cursor_after(pages) is not none)
+  require identical(replies.get(Request { parent: key, cursor: cursor_after(pages) }), some(reply))
+
+  claim is_listing(pages + [reply], key, replies)
+}
+
+proof fn listings_agree<K: Key + Copy + Owned, V: Copy + Owned>(
+  a: [Reply<K, V>],
+  b: [Reply<K, V>],
+  key: K,
+  replies: Map<Request<K>, Reply<K, V>>,
+  count: Int,
+) {
+  require is_listing(a, key, replies) and is_listing(b, key, replies)
+  require 0 <= count <= min(a.size, b.size)
+
+  claim if count > 0 { identical(a[count - 1], b[count - 1]) }
+
+  if count > 0 { listings_agree(a, b, key, replies, count - 1) }
+}
+
+// These are a key's first pages: each is the reply at the cursor that the one before it gave.
+spec fn is_listing<K: Key + Copy + Owned, V: Copy + Owned>(
+  pages: [Reply<K, V>],
+  key: K,
+  replies: Map<Request<K>, Reply<K, V>>,
+) -> Bool {
+  every number, page in pages {
+    cursor = cursor_after(pages[..number])
+    (number == 0 or cursor is not none)
+      and identical(replies.get(Request { parent: key, cursor }), some(page))
+  }
+}
+
+spec fn is_marked_leaf<K: Key + Copy + Owned, V: Copy + Owned>(
+  key: K,
+  roots: [Item<K, V>],
+  replies: Map<Request<K>, Reply<K, V>>,
+) -> Bool {
+  marks_leaf(roots, key) or any request: Request<K> {
+    replies.get(request) is some(reply) and marks_leaf(items_of(reply), key)
+  }
+}
+
+spec fn marks_leaf<K: Key + Copy + Owned, V: Copy + Owned>(items: [Item<K, V>], key: K) -> Bool {
+  any item in items { item.key == key and item.is_leaf }
+}
+
+spec fn is_from_source<K: Key + Copy + Owned, V: Copy + Owned>(
+  grown: Growth<K, V>,
+  roots: [Item<K, V>],
+  replies: Map<Request<K>, Reply<K, V>>,
+) -> Bool {
+  grown.taken.size == grown.tree.nodes.size and every at, node in grown.tree.nodes {
+    is_listing(grown.taken[at], node.key, replies)
+      and if node.status is :leaf and grown.taken[at].size == 0 {
+        is_marked_leaf(node.key, roots, replies)
+      }
+  }
+}
