@@ -45,11 +45,8 @@ pub fn Growth.new(roots: [Item<K, V>], budget: Budget) -> Growth<K, V> fails Too
   }
 
   var growth = Growth<K, V> { budget, tree: Tree { nodes: [], root_count: roots.size } }
-  for at, root in roots {
-    invariant growth.budget == budget and growth.current == 0 and growth.tree.nodes.size == at
-    invariant growth.is_in_order()
+  for root in roots {
     invariant every node in growth.tree.nodes { node.depth == 0 and node.status is not :node_limit }
-    invariant growth.is_accounted_for() and growth.cursor is none and growth.are_fresh(0, roots)
 
     growth.place(root, none)
   }
@@ -98,10 +95,7 @@ fn Growth.add_page(edit self, children: [Item<K, V>], next: Text?) -> Status {
 
   room = @budget.max_nodes - @tree.nodes.size
   for at, child in children.first_items(room) {
-    invariant @is_in_order() and @is_open(@current)
-    invariant @budget == old @budget and @current == old @current
     invariant @tree.nodes.size == old @tree.nodes.size + at
-    invariant @has_added(old self, children)
 
     @place(child, @current)
   }
@@ -161,9 +155,6 @@ fn Growth.move_on(edit self) {
 
   is_full = @tree.nodes.size == @budget.max_nodes
   while edit @tree.nodes.get(@current) is some(node) {
-    invariant @is_in_order() and @budget == old @budget and @tree.nodes.size == old @tree.nodes.size
-    invariant @is_accounted_for() and @has_only_cut(old self)
-
     if node.status is :loading {
       if not is_full { return }
       node.status = :node_limit

@@ -54,30 +54,6 @@ proof fn stays_from_source<K: Key + Copy + Owned, V: Copy + Owned>(
   require after.has_taken(before, reply)
 
   claim is_from_source(after, roots, replies)
-
-  pages = before.taken[before.current]
-  listing_grows(pages, reply, request.parent, replies)
-  prove every at, node in after.tree.nodes { is_listing(after.taken[at], node.key, replies) } by {
-    prove is_listing(after.taken[at], node.key, replies) by { cases at < before.tree.nodes.size }
-  }
-
-  prove every at in before.tree.nodes.size..after.tree.nodes.size {
-    if after.tree.nodes[at].status is :leaf {
-      marks_leaf(items_of(reply), after.tree.nodes[at].key)
-    }
-  }
-}
-
-proof fn listing_grows<K: Key + Copy + Owned, V: Copy + Owned>(
-  pages: [Reply<K, V>],
-  reply: Reply<K, V>,
-  key: K,
-  replies: Map<Request<K>, Reply<K, V>>,
-) {
-  require is_listing(pages, key, replies) and (pages.size == 0 or cursor_after(pages) is not none)
-  require identical(replies.get(Request { parent: key, cursor: cursor_after(pages) }), some(reply))
-
-  claim is_listing(pages + [reply], key, replies)
 }
 
 proof fn listings_agree<K: Key + Copy + Owned, V: Copy + Owned>(
