@@ -4,6 +4,7 @@
 - **Does a key with two parents appear twice?** The spec only says that it's fetched once. It's shown in full in both places, and each place counts against the node budget.
 - **Who gets the last of the node budget, among nodes of one depth?** They're taken from left to right, so earlier parents get all of their children before later ones get any.
 - **What if the roots alone are over the node budget?** The load is refused, since a root that was left out would have no branch to say so.
+- **What if the source marks a key `is_leaf` in one place, and not in another?** Each place is believed. The marked one is a leaf, even if the other's request fails.
 
 ## Rules that must always hold
 1. The same replies give me the same tree, whatever order they arrive in.
@@ -13,3 +14,11 @@
 5. I'm never asked for the same page of the same key twice.
 6. A loop in the source ends its branch, and never keeps me fetching.
 7. Once I've answered all that I was asked, every unfinished branch says why it stopped.
+
+## Other rules
+- If several statuses fit a new node, `is_leaf` comes first, then a cycle, then the depth limit, and then the node limit.
+- A full tree opens no more pages. So a node that it hadn't reached is `:node_limit`, even if a reply had said that it was empty or had failed.
+- A child that one parent lists twice is shown twice, since the two may have different values.
+- An empty cursor is a cursor like any other. Only none ends the pages.
+- There's no limit on a key's pages. If a source sends empty ones with new cursors forever, it's for the caller to report a failure.
+- Which requests are made may depend on the order of the replies, though the tree doesn't.
