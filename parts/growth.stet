@@ -62,9 +62,12 @@ pub fn Growth.needs(self) -> Request<K>? {
 
 // Takes the reply to the request that `needs` returns.
 pub fn Growth.apply(edit self, reply: Reply<K, V>) {
-  proved require @is_sound() and @needs() is not none
-  claim @is_sound() and @budget == old @budget
-  claim @has_taken(old self, reply)
+  require @current < @tree.nodes.size
+
+  // With a `proved require` in place of this `if`, every importer would have to prove the loader's
+  // claims again, and those about its history can only be proved inside this package.
+  claim if (old self).is_ready() { @is_sound() and @has_taken(old self, reply) }
+  claim @budget == old @budget
 
   status: Status = match reply {
     :page(children, next) => @add_page(children, next)
@@ -72,26 +75,19 @@ pub fn Growth.apply(edit self, reply: Reply<K, V>) {
   }
 
   @tree.nodes[@current].status = status
-  @taken = proof_only(@taken.with_item_at(@current, @taken[@current] + [reply]))
+  @taken = proof_only(@taken_with(reply))
   @move_on()
 }
 
 // Gives the current node as many of these children as fit, and returns its new status.
 fn Growth.add_page(edit self, children: [Item<K, V>], next: Text?) -> Status {
-  proved require @is_sound() and @is_open(@current)
-  claim @is_in_order() and @is_open(@current)
   claim @budget == old @budget and @current == old @current
-  claim if result is :node_limit { @tree.nodes.size == @budget.max_nodes }
-  claim @has_added(old self, children)
-  claim if result is :leaf | :complete | :loading {
-    @tree.nodes.size == old @tree.nodes.size + children.size
+  claim if (old self).is_ready() {
+    @is_in_order()
+      and @is_open(@current)
+      and @has_added(old self, children)
+      and @may_become(result, @tree.nodes.size - old @tree.nodes.size == children.size, next)
   }
-
-  claim if result is :leaf | :complete {
-    next is none and (result is :leaf) == (@tree.nodes[@current].child_count == 0)
-  }
-
-  claim if result is :loading { next is not none and @cursor == next }
 
   room = @budget.max_nodes - @tree.nodes.size
   for at, child in children.first_items(room) {
@@ -149,9 +145,8 @@ fn Growth.has_ancestor(self, key: K, parent: Size?) -> Bool {
 
 // Moves to the next node that's loading. If the tree is full, it stops all such nodes instead.
 fn Growth.move_on(edit self) {
-  proved require @is_in_order() and @is_accounted_for()
-  claim @is_sound() and @budget == old @budget
-  claim @has_only_cut(old self)
+  claim if (old self).is_in_order() and (old self).is_accounted_for() { @is_sound() }
+  claim @budget == old @budget and @has_only_cut(old self)
 
   is_full = @tree.nodes.size == @budget.max_nodes
   while edit @tree.nodes.get(@current) is some(node) {

@@ -6,6 +6,21 @@ pub spec fn Growth.is_sound(self) -> Bool {
   @is_in_order() and @is_accounted_for() and (@current == @tree.nodes.size or @is_open(@current))
 }
 
+// There's a node waiting for a reply.
+pub spec fn Growth.is_ready(self) -> Bool { @is_sound() and @is_open(@current) }
+
+// Whether the current node may have this status after a page, whose next cursor is `next`.
+spec fn Growth.may_become(self, status: Status, did_all_fit: Bool, next: Text?) -> Bool {
+  has_children = @tree.nodes.get(@current) is some(node) and node.child_count > 0
+  match status {
+    :leaf => did_all_fit and next is none and not has_children
+    :complete => did_all_fit and next is none and has_children
+    :loading => did_all_fit and next is not none and @cursor == next
+    :node_limit => @tree.nodes.size == @budget.max_nodes
+    else => true
+  }
+}
+
 spec fn Growth.is_open(self, at: Int) -> Bool {
   0 <= at < @tree.nodes.size and @tree.nodes[at].status is :loading
 }
@@ -38,6 +53,12 @@ spec fn is_below_its_parent<K: Key + Copy + Owned, V: Copy + Owned>(
   node = nodes.get(at) else return false
   parent = node.parent else return node.depth == 0
   parent < at and node.depth == nodes[parent].depth + 1
+}
+
+// Adds a reply to those that the current node has taken.
+spec fn Growth.taken_with(self, reply: Reply<K, V>) -> List<List<Reply<K, V>>> {
+  pages = @taken.get(@current) else return @taken
+  @taken.with_item_at(@current, pages + [reply])
 }
 
 // Each node's status and children follow from the replies that it has taken.

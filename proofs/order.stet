@@ -79,8 +79,6 @@ fn applied<K: Key + Copy + Owned, V: Copy + Owned>(
   before: Growth<K, V>,
   reply: Reply<K, V>,
 ) -> Growth<K, V>? {
-  proved require before.is_sound() and before.needs() is not none
-
   var after = copy before
   after.apply(reply)
   after
