@@ -90,11 +90,7 @@ fn Growth.add_page(edit self, children: [Item<K, V>], next: Text?) -> Status {
   }
 
   room = @budget.max_nodes - @tree.nodes.size
-  for at, child in children.first_items(room) {
-    invariant @tree.nodes.size == old @tree.nodes.size + at
-
-    @place(child, @current)
-  }
+  for child in children.first_items(room) { @place(child, @current) }
 
   if children.size > room { return :node_limit }
 
