@@ -20,5 +20,6 @@
 - A full tree opens no more pages. So a node that it hadn't reached is `:node_limit`, even if a reply had said that it was empty or had failed.
 - A child that one parent lists twice is shown twice, since the two may have different values.
 - An empty cursor is a cursor like any other. Only none ends the pages.
+- A loop of pages is seen when a cursor repeats. The first page is asked for with no cursor, so a loop back to it shows its children twice.
 - There's no limit on a key's pages. If a source sends empty ones with new cursors forever, it's for the caller to report a failure.
 - Which requests are made may depend on the order of the replies, though the tree doesn't.

@@ -1,58 +1,79 @@
-// Loads small random sources in random orders, and compares each tree with that of a plain model
+// Loads random sources in random orders, and compares each tree with that of a plain model
 // which has the whole source in front of it.
 import batchtree { Budget, Item, Loader, Reply, Request, Status, Tree }
 import random
 
-// With so few keys, most sources have repeats and loops.
-const key_count = 7
+// The most that a source may have of each thing. With few keys, most have repeats and loops.
+table Shape | keys: Size | roots: Size | pages: Size | page_size: Size | depth: Size {
+  tangled   | 7          | 3           | 3           | 2               | 4
+  paged     | 5          | 4           | 14          | 1               | 4
+  wide      | 60         | 12          | 3           | 15              | 2
+  deep      | 30         | 2           | 2           | 0               | 50
+}
 
-type Ending = last | failure | back_to_second_page
+type Ending = last | failure | back_to(Size)
 type Listing { pages: List<List<Item<Int, Int>>>, ending: Ending }
 type World { roots: List<Item<Int, Int>>, listings: List<Listing>, budget: Budget }
 
-fn random_items(edit rng: random.Rng, count: Size) -> List<Item<Int, Int>> {
+fn Shape.random_items(self, edit rng: random.Rng, count: Size) -> List<Item<Int, Int>> {
   List.filled_by(count, _ => Item {
-    key: rng.below(key_count),
+    key: rng.below(@keys),
     value: rng.below(1000),
     is_leaf: rng.below(8) == 0,
   })
 }
 
-fn random_listing(edit rng: random.Rng) -> Listing {
-  pages = List.filled_by(1 + rng.below(3), _ => {
-    count = rng.below(3)
-    random_items(edit rng, count)
+fn Shape.random_listing(self, edit rng: random.Rng, key: Int) -> Listing {
+  var pages = List.filled_by(1 + rng.below(@pages), _ => {
+    count = rng.below(@page_size + 1)
+    @random_items(edit rng, count)
   })
+
+  // A deep source is a ring of keys, with a few links across it.
+  if self is :deep {
+    pages[0].push(Item { key: (key + 1) % @keys, value: key })
+    if rng.below(20) == 0 { pages[0].append(@random_items(edit rng, 1)) }
+  }
 
   ending: Ending = match rng.below(8) {
     0 => :failure
-    1 if pages.size > 1 => :back_to_second_page
+    1 | 2 => :back_to(rng.below(pages.size))
     else => :last
   }
 
   Listing { pages, ending }
 }
 
-fn random_world(edit rng: random.Rng) -> World {
-  root_count = 1 + rng.below(3)
+fn Shape.random_world(self, edit rng: random.Rng) -> World {
+  root_count = if rng.below(50) == 0 { 0 } else { 1 + rng.below(@roots) }
   max_nodes = root_count + rng.below(if rng.below(2) == 0 { 15 } else { 120 })
-  max_depth: Size? = if rng.below(2) == 0 { rng.below(5) } else { none }
+  max_depth: Size? = if rng.below(2) == 0 { rng.below(@depth + 1) } else { none }
   World {
-    roots: random_items(edit rng, root_count),
-    listings: List.filled_by(key_count, _ => random_listing(edit rng)),
+    roots: @random_items(edit rng, root_count),
+    listings: List.filled_by(@keys, key => @random_listing(edit rng, key)),
     budget: Budget { max_nodes, max_depth },
   }
 }
 
+// All keys use the same cursors, and one of them is empty.
+fn cursor_of(page: Size) -> Text {
+  if page == 2 { "" } else { "{page}" }
+}
+
+fn page_at(cursor: Text?) -> Size {
+  if cursor == "" { return 2 }
+  (cursor else "0").to_int() else panic("a cursor is a page's number")
+}
+
 fn World.reply(self, request: Request<Int>) -> Reply<Int, Int> {
   listing = @listings[request.parent]
-  number = (request.cursor else "0").to_int() else panic("a cursor is a page's number")
+  number = page_at(request.cursor)
   page = listing.pages.get(number) else return :failed("no page {number} of {request.parent}")
-  if number + 1 < listing.pages.size { return :page(page, "{number + 1}") }
+  if number + 1 < listing.pages.size { return :page(page, cursor_of(number + 1)) }
   match listing.ending {
     :last => :page(page, none)
-    :failure => :page(page, "{number + 1}")
-    :back_to_second_page => :page(page, "1")
+    :failure => :page(page, cursor_of(number + 1))
+    :back_to(earlier) => :page(page, cursor_of(earlier))
   }
 }
 
@@ -77,11 +98,15 @@ fn World.expected(self) -> List<Row> {
     var status: Status = match listing.ending {
       :last => if listing.pages.all(page => page.is_empty()) { :leaf } else { :complete }
       :failure => :failed("no page {listing.pages.size} of {key}")
-      :back_to_second_page => :repeated_cursor
+      :back_to(_) => :repeated_cursor
     }
 
+    // The first page was asked for with no cursor, so a loop back to it shows one page later.
+    var pages = copy listing.pages
+    if listing.ending is :back_to(0) { pages.push(listing.pages[0]) }
+
     // A full tree opens no more pages.
-    for page in listing.pages {
+    for page in pages {
       if rows.size == @budget.max_nodes { status = :node_limit }
       for child in page {
         if rows.size < @budget.max_nodes {
@@ -137,10 +162,24 @@ fn useful_requests(
   useful
 }
 
+fn World.random_request(self, edit rng: random.Rng) -> Request<Int> {
+  parent = rng.below(@listings.size)
+  page = rng.below(@listings[parent].pages.size + 4)
+  Request { parent, cursor: if page == 0 { none } else { cursor_of(page - 1) } }
+}
+
 // Mixes asking, answering what's in flight, and answering what hasn't been asked.
 fn load_at_random(world: World, edit rng: random.Rng) -> Tree<Int, Int> {
   var loader = Loader.new(world.roots, world.budget)
   var asked = Set<Request<Int>>(), answered = Set<Request<Int>>()
+
+  // Some loads start from a cache, so that the tree is well ahead of the first batch.
+  cached = if rng.below(4) == 0 { rng.below(20 * world.listings.size) } else { 0 }
+  for _ in 0..cached {
+    request = world.random_request(edit rng)
+    if answered.add(request) { loader.receive(request, world.reply(request)) }
+  }
+
   loop {
     in_flight = asked.difference(answered).keys()
     if in_flight.is_empty() or rng.below(3) == 0 {
@@ -154,8 +193,7 @@ fn load_at_random(world: World, edit rng: random.Rng) -> Tree<Int, Int> {
     }
 
     request = if rng.below(5) == 0 {
-      page = rng.below(4)
-      Request { parent: rng.below(key_count), cursor: if page == 0 { none } else { "{page}" } }
+      world.random_request(edit rng)
     } else {
       in_flight[rng.below(in_flight.size)]
     }
@@ -169,19 +207,22 @@ fn load_at_random(world: World, edit rng: random.Rng) -> Tree<Int, Int> {
 
 test "every order of replies gives the model's tree, from just the useful requests" (seed: u64) {
   var rng = random.new(seed)
-  world = random_world(edit rng)
+  world = each(Shape.all).random_world(edit rng)
   tree = load_at_random(world, edit rng)
   expect rows_of(tree) == world.expected()
   expect load_at_random(world, edit rng) == tree
 }
 
 test "the random sources reach every way that a branch can end" {
-  var rng = random.new(1), seen = List<Status>()
+  shape = each(Shape.all)
+  var rng = random.new(1), seen = List<Status>(), longest_path = 0
   for _ in 0..100 {
-    for row in random_world(edit rng).expected() {
+    for row in shape.random_world(edit rng).expected() {
       seen.push_unique(if row.status is :failed(_) { :failed("") } else { row.status })
+      if row.status is :cycle { longest_path = max(longest_path, row.path.size) }
     }
   }
 
   expect seen.size == 7 and not seen.has(:loading)
+  if shape is :deep { expect longest_path > 25 }
 }

@@ -46,6 +46,26 @@ test "pages that go round in a circle are stopped" {
   expect keys(loader) == "z a b c" and statuses(loader)[1] == :repeated_cursor
 }
 
+test "a loop of pages is fetched once round, wherever it leads back to" {
+  var loader = start("a")
+  for page in 0..=20 {
+    request = if page == 0 { "a" } else { "a@{page}" }
+    expect ask(edit loader) == request
+    answer(edit loader, request, "", next: "{if page < 20 { page + 1 } else { each(1..=20) }}")
+  }
+
+  expect ask(edit loader) == "" and statuses(loader) == [:repeated_cursor]
+}
+
+test "a loop back to the first page is only seen when a cursor repeats" {
+  var loader = start("a")
+  answer(edit loader, "a", "b", next: "2")
+  answer(edit loader, "a@2", "c", next: "1")
+  expect ask(edit loader) == "a@1 b c"
+  answer(edit loader, "a@1", "b", next: "2")
+  expect keys(loader) == "a b c b" and statuses(loader)[0] == :repeated_cursor
+}
+
 test "a failure is shown wherever its key is, and the rest goes on loading" {
   var loader = start("a b")
   refuse(edit loader, "a", "timed out")
