@@ -213,6 +213,32 @@ test "every order of replies gives the model's tree, from just the useful reques
   expect load_at_random(world, edit rng) == tree
 }
 
+// Returns the positions from a node's root down to itself. An outline is in the order of these.
+fn places_down_to(tree: Tree<Int, Int>, at: Size) -> List<Size> {
+  var places: List<Size> = [at]
+  while tree.nodes[places[0]].parent is some(above) { places.insert(0, above) }
+  places
+}
+
+test "a random tree reads the same depth first, upward and as an outline" (seed: u64) {
+  var rng = random.new(seed)
+  world = each(Shape.all).random_world(edit rng)
+  tree = load_at_random(world, edit rng)
+  rows = world.expected()
+  order = List.filled_by(rows.size, at => at).sorted_by(at => places_down_to(tree, at))
+  expect tree.depth_first().map(node => copy node) == order.map(at => copy tree.nodes[at])
+
+  var outline = ""
+  for at in order {
+    row = rows[at]
+    expect tree.parent(tree.nodes[at])?.key == row.path.get(row.path.size - 2)
+    mark = if row.status is :leaf | :complete { "" } else { " [{row.status}]" }
+    outline.add("  ".repeat(row.path.size - 1) + "{row.value}{mark}\n")
+  }
+
+  expect tree.outline(node => "{node.value}") == outline
+}
+
 test "the random sources reach every way that a branch can end" {
   shape = each(Shape.all)
   var rng = random.new(1), seen = List<Status>(), longest_path = 0

@@ -1,3 +1,4 @@
+import batchtree { Status }
 import ./helpers { Names, answer, refuse, start }
 
 fn partly_loaded() -> Names {
@@ -33,3 +34,9 @@ test "an outline marks the unfinished branches, and no others" {
 }
 
 expect start("").tree().outline(node => node.key) == ""
+
+test "each status has its own words" {
+  statuses = [Status.leaf, :complete, :loading, :depth_limit, :node_limit, :cycle, :repeated_cursor]
+  expect statuses.map(status => "{status}").join(", ")
+    == "leaf, complete, loading, depth limit, node limit, cycle, repeated cursor"
+}
