@@ -5,11 +5,11 @@
 
 pub module
 
-part proofs/leaves, proofs/order
+part proofs/children, proofs/leaves, proofs/order
 
-import ./parts/growth { Growth }
+import ./parts/growth { Growth, shows }
 import ./parts/planner { Planner }
-import ./parts/source { cursor_after, is_ended, item_count, items_of }
+import ./parts/source { all_items, cursor_after, is_ended, item_count, items_of }
 import ./parts/tree
 
 pub type Item<K: Key + Copy + Owned, V: Copy + Owned> = source.Item<K, V>
@@ -51,6 +51,9 @@ pub type Loader<K: Key + Copy + Owned, V: Copy + Owned> {
 
   // Each node has taken its own key's pages, in their order.
   claim is_from_source(@growth, @roots, @replies)
+
+  // The tree's links lead to the roots, and to the items of the pages that each node has taken.
+  claim is_linked(@growth, @roots)
 
   // The budgets are never exceeded.
   claim @growth.tree.nodes.size <= @growth.budget.max_nodes
@@ -119,10 +122,12 @@ pub fn Loader.receive(edit self, request: Request<K>, take reply: Reply<K, V>)
     invariant @growth.is_sound() and @growth.budget == old @growth.budget
     invariant is_history(@history, @roots, @replies, @growth)
     invariant is_from_source(@growth, @roots, @replies)
+    invariant is_linked(@growth, @roots)
 
     spec before = @growth
     @growth.apply(next)
     proof stays_from_source(before, @growth, needed, next, @roots, @replies)
+    proof stays_linked(before, @growth, next, @roots)
     @history = proof_only(@history + [@growth])
   }
 }

@@ -29,7 +29,8 @@ pub type Growth<K: Key + Copy + Owned, V: Copy + Owned> {
   cursors: Set<Text> = Set(),
   // The position of the first node with each key, where the search for a cycle can stop.
   first_places: Map<K, Size> = Map(),
-  // For each node, the replies that have been applied to it.
+  // For each node, the item that it was made from, and the replies that have been applied to it.
+  pub readonly origins: ProofOnly<List<Item<K, V>>> = proof_only([]),
   pub readonly taken: ProofOnly<List<List<Reply<K, V>>>> = proof_only([]),
 }
 
@@ -37,7 +38,8 @@ pub fn Growth.new(roots: [Item<K, V>], budget: Budget) -> Growth<K, V> fails Too
   claim fails == (roots.size > budget.max_nodes)
   claim if succeeds { result.budget == budget and result.is_sound() }
   claim if succeeds {
-    result.tree.nodes.size == roots.size and result.are_fresh(0, roots)
+    result.tree.nodes.size == result.tree.root_count == roots.size
+      and result.are_fresh(0, roots, none)
   }
 
   if roots.size > budget.max_nodes {
@@ -124,6 +126,7 @@ fn Growth.place(edit self, item: Item<K, V>, parent: Size?) {
 
   _ = @first_places.get_or_insert(item.key, @tree.nodes.size)
   @tree.nodes.push(Node { key: item.key, value: item.value, depth, status, parent })
+  @origins = proof_only(@origins + [item])
   @taken = proof_only(@taken + [[]])
 }
 

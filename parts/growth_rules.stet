@@ -63,7 +63,7 @@ spec fn Growth.taken_with(self, reply: Reply<K, V>) -> List<List<Reply<K, V>>> {
 
 // Each node's status and children follow from the replies that it has taken.
 spec fn Growth.is_accounted_for(self) -> Bool {
-  @taken.size == @tree.nodes.size
+  @origins.size == @taken.size == @tree.nodes.size
     and (if @current < @taken.size and @is_open(@current) {
       @cursor == cursor_after(@taken[@current])
     })
@@ -82,38 +82,61 @@ spec fn Growth.is_accounted_for(self) -> Bool {
 }
 
 // The nodes from `start` on were made from these items, and have taken no replies.
-pub spec fn Growth.are_fresh(self, start: Int, items: [Item<K, V>]) -> Bool {
+pub spec fn Growth.are_fresh(self, start: Int, items: [Item<K, V>], parent: Size?) -> Bool {
   0 <= start
     and @tree.nodes.size - start <= items.size
-    and @taken.size == @tree.nodes.size
+    and @origins.size == @taken.size == @tree.nodes.size
     and every at in start..@tree.nodes.size {
       node = @tree.nodes[at]
-      node.key == items[at - start].key
-        and node.child_count == 0
+      identical(@origins[at], items[at - start])
+        and shows(node, @origins[at])
+        and node.parent == parent
+        and node.first_child == node.child_count == 0
         and @taken[at].size == 0
         and node.status is not :complete
-        and (node.status is :leaf) == items[at - start].is_leaf
+        and (node.status is :leaf) == @origins[at].is_leaf
+    }
+}
+
+pub spec fn shows<K: Key + Copy + Owned, V: Copy + Owned>(
+  node: Node<K, V>,
+  item: Item<K, V>,
+) -> Bool {
+  node.key == item.key and identical(node.value, item.value)
+}
+
+// Any new nodes are children of the node that was current. Statuses aside, the rest is as it was.
+pub spec fn Growth.has_grown(self, before: Growth<K, V>, children: [Item<K, V>]) -> Bool {
+  size = before.tree.nodes.size
+  before.origins.size == before.taken.size == size
+    and size <= @tree.nodes.size
+    and @tree.root_count == before.tree.root_count
+    and @are_fresh(size, children, before.current)
+    and every at, was in before.tree.nodes {
+      node = @tree.nodes[at]
+      added = if at == before.current { @tree.nodes.size - size } else { 0 }
+      node.key == was.key
+        and identical(node.value, was.value)
+        and node.depth == was.depth
+        and node.parent == was.parent
+        and node.child_count == was.child_count + added
+        and node.first_child == (if was.child_count == 0 < added { size } else { was.first_child })
+        and identical(@origins[at], before.origins[at])
     }
 }
 
 // All that has changed is that the current node has gained the first of these children.
 spec fn Growth.has_added(self, before: Growth<K, V>, children: [Item<K, V>]) -> Bool {
-  added = @tree.nodes.size - before.tree.nodes.size
-  added >= 0
-    and before.taken.size == before.tree.nodes.size
-    and @are_fresh(before.tree.nodes.size, children)
-    and every at, node in before.tree.nodes {
-      @tree.nodes[at].key == node.key
-        and @tree.nodes[at].status == node.status
-        and @tree.nodes[at].child_count
-          == node.child_count + (if at == @current { added } else { 0 })
-        and identical(@taken[at], before.taken[at])
-    }
+  @has_grown(before, children) and every at, node in before.tree.nodes {
+    @tree.nodes[at].status == node.status and identical(@taken[at], before.taken[at])
+  }
 }
 
 // All that has changed in the tree is that some nodes which were loading have been cut for room.
 spec fn Growth.has_only_cut(self, before: Growth<K, V>) -> Bool {
   identical(@taken, before.taken)
+    and identical(@origins, before.origins)
+    and @tree.root_count == before.tree.root_count
     and @tree.nodes.size == before.tree.nodes.size
     and every at, node in before.tree.nodes {
       identical(@tree.nodes[at], node)
@@ -124,14 +147,13 @@ spec fn Growth.has_only_cut(self, before: Growth<K, V>) -> Bool {
 
 // The reply has gone to the node that needed it, and any new nodes are its items.
 pub spec fn Growth.has_taken(self, before: Growth<K, V>, reply: Reply<K, V>) -> Bool {
-  before.taken.size == before.tree.nodes.size <= @tree.nodes.size
-    and @are_fresh(before.tree.nodes.size, items_of(reply))
-    and every at, node in before.tree.nodes {
-      @tree.nodes[at].key == node.key
-        and (if at != before.current and @tree.nodes[at].status is :leaf { node.status is :leaf })
-        and identical(
-          @taken[at],
-          if at == before.current { before.taken[at] + [reply] } else { before.taken[at] },
-        )
+  @has_grown(before, items_of(reply)) and every at, was in before.tree.nodes {
+    status = @tree.nodes[at].status
+    if at == before.current {
+      identical(@taken[at], before.taken[at] + [reply])
+    } else {
+      identical(@taken[at], before.taken[at])
+        and (status == was.status or (was.status is :loading and status is :node_limit))
     }
+  }
 }

@@ -28,6 +28,15 @@ pub spec fn item_count<K: Key + Copy + Owned, V: Copy + Owned>(pages: [Reply<K, 
   pages.sum(page => items_of(page).size)
 }
 
+pub spec fn all_items<K: Key + Copy + Owned, V: Copy + Owned>(
+  pages: [Reply<K, V>],
+) -> List<Item<K, V>> {
+  claim result.size == item_count(pages)
+
+  last = pages.last() else return []
+  all_items(pages[..pages.size - 1]) + items_of(last)
+}
+
 pub spec fn cursor_after<K: Key + Copy + Owned, V: Copy + Owned>(pages: [Reply<K, V>]) -> Text? {
   if pages.last() is some(:page(_, next)) { next } else { none }
 }
