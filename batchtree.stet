@@ -50,7 +50,7 @@ pub type Loader<K: Key + Copy + Owned, V: Copy + Owned> {
   claim if @growth.needs() is some(needed) { not @replies.has(needed) }
 
   // Each node has taken its own key's pages, in their order.
-  claim is_from_source(@growth, @roots, @replies)
+  claim is_from_source(@growth, @replies)
 
   // The tree's links lead to the roots, and to the items of the pages that each node has taken.
   claim is_linked(@growth, @roots)
@@ -121,12 +121,12 @@ pub fn Loader.receive(edit self, request: Request<K>, take reply: Reply<K, V>)
   while @growth.needs() is some(needed) and @replies.get(needed) is some(next) {
     invariant @growth.is_sound() and @growth.budget == old @growth.budget
     invariant is_history(@history, @roots, @replies, @growth)
-    invariant is_from_source(@growth, @roots, @replies)
+    invariant is_from_source(@growth, @replies)
     invariant is_linked(@growth, @roots)
 
     spec before = @growth
     @growth.apply(next)
-    proof stays_from_source(before, @growth, needed, next, @roots, @replies)
+    proof stays_from_source(before, @growth, needed, next, @replies)
     proof stays_linked(before, @growth, next, @roots)
     @history = proof_only(@history + [@growth])
   }

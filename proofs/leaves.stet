@@ -2,7 +2,7 @@
 part of batchtree
 
 // If a key's pages end in a failure, no node with that key is a leaf or complete, unless the source
-// itself marked the key as a leaf.
+// itself marked that very place as a leaf.
 pub proof fn failure_is_never_hidden<K: Key + Copy + Owned, V: Copy + Owned>(
   loader: Loader<K, V>,
   at: Size,
@@ -11,7 +11,7 @@ pub proof fn failure_is_never_hidden<K: Key + Copy + Owned, V: Copy + Owned>(
   require at < loader.tree().nodes.size
   require is_listing(pages, loader.tree().nodes[at].key, loader.replies)
   require pages.last() is some(:failed(_))
-  require not is_marked_leaf(loader.tree().nodes[at].key, loader.roots, loader.replies)
+  require not is_marked_leaf(loader, at)
 
   claim loader.tree().nodes[at].status is not (:leaf | :complete)
 
@@ -25,20 +25,23 @@ pub proof fn failure_is_never_hidden<K: Key + Copy + Owned, V: Copy + Owned>(
   )
 }
 
-// Such a node has had its key's last page, and has as many children as all of its pages gave.
+// Any other leaf or complete node has had its key's last page, and shows all that its pages gave.
 pub proof fn finished_is_whole<K: Key + Copy + Owned, V: Copy + Owned>(
   loader: Loader<K, V>,
   at: Size,
 ) {
   require at < loader.tree().nodes.size
   require loader.tree().nodes[at].status is :leaf | :complete
-  require not is_marked_leaf(loader.tree().nodes[at].key, loader.roots, loader.replies)
+  require not is_marked_leaf(loader, at)
 
   spec node = loader.tree().nodes[at]
   spec pages = loader.growth.taken[at]
 
   claim is_listing(pages, node.key, loader.replies) and is_ended(pages)
   claim node.child_count == item_count(pages) and (node.status is :leaf) == (node.child_count == 0)
+  claim every number, item in all_items(pages) {
+    loader.tree().children(node).get(number) is some(child) and shows(child, item)
+  }
 }
 
 proof fn stays_from_source<K: Key + Copy + Owned, V: Copy + Owned>(
@@ -46,14 +49,13 @@ proof fn stays_from_source<K: Key + Copy + Owned, V: Copy + Owned>(
   after: Growth<K, V>,
   request: Request<K>,
   reply: Reply<K, V>,
-  roots: [Item<K, V>],
   replies: Map<Request<K>, Reply<K, V>>,
 ) {
-  require before.is_sound() and is_from_source(before, roots, replies)
+  require before.is_sound() and is_from_source(before, replies)
   require before.needs() == request and identical(replies.get(request), some(reply))
   require after.has_taken(before, reply)
 
-  claim is_from_source(after, roots, replies)
+  claim is_from_source(after, replies)
 }
 
 proof fn listings_agree<K: Key + Copy + Owned, V: Copy + Owned>(
@@ -84,29 +86,24 @@ spec fn is_listing<K: Key + Copy + Owned, V: Copy + Owned>(
   }
 }
 
+// Whether the item at this node's place, among the roots or in its parent's pages, has `is_leaf`.
+// A mark on the same key anywhere else doesn't count.
 spec fn is_marked_leaf<K: Key + Copy + Owned, V: Copy + Owned>(
-  key: K,
-  roots: [Item<K, V>],
-  replies: Map<Request<K>, Reply<K, V>>,
+  loader: Loader<K, V>,
+  at: Size,
 ) -> Bool {
-  marks_leaf(roots, key) or any request: Request<K> {
-    replies.get(request) is some(reply) and marks_leaf(items_of(reply), key)
-  }
-}
-
-spec fn marks_leaf<K: Key + Copy + Owned, V: Copy + Owned>(items: [Item<K, V>], key: K) -> Bool {
-  any item in items { item.key == key and item.is_leaf }
+  nodes = loader.growth.tree.nodes
+  node = nodes.get(at) else return false
+  parent = node.parent else return loader.roots[at].is_leaf
+  all_items(loader.growth.taken[parent])[at - nodes[parent].first_child].is_leaf
 }
 
 spec fn is_from_source<K: Key + Copy + Owned, V: Copy + Owned>(
   grown: Growth<K, V>,
-  roots: [Item<K, V>],
   replies: Map<Request<K>, Reply<K, V>>,
 ) -> Bool {
   grown.taken.size == grown.tree.nodes.size and every at, node in grown.tree.nodes {
     is_listing(grown.taken[at], node.key, replies)
-      and if node.status is :leaf and grown.taken[at].size == 0 {
-        is_marked_leaf(node.key, roots, replies)
-      }
+      and if node.status is :leaf and grown.taken[at].size == 0 { grown.origins[at].is_leaf }
   }
 }
