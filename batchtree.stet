@@ -5,7 +5,7 @@
 
 pub module
 
-part proofs/children, proofs/leaves, proofs/order
+part proofs/children, proofs/leaves, proofs/order, proofs/reasons
 
 import ./parts/growth { Growth, shows }
 import ./parts/planner { Planner }
@@ -54,6 +54,9 @@ pub type Loader<K: Key + Copy + Owned, V: Copy + Owned> {
 
   // The tree's links lead to the roots, and to the items of the pages that each node has taken.
   claim is_linked(@growth, @roots)
+
+  // A node is stopped at once if it's a marked leaf, a cycle or at the depth limit, and only then.
+  claim stops_for_cause(@growth)
 
   // The budgets are never exceeded.
   claim @growth.tree.nodes.size <= @growth.budget.max_nodes
@@ -123,11 +126,13 @@ pub fn Loader.receive(edit self, request: Request<K>, take reply: Reply<K, V>)
     invariant is_history(@history, @roots, @replies, @growth)
     invariant is_from_source(@growth, @replies)
     invariant is_linked(@growth, @roots)
+    invariant stops_for_cause(@growth)
 
     spec before = @growth
     @growth.apply(next)
     proof stays_from_source(before, @growth, needed, next, @replies)
     proof stays_linked(before, @growth, next, @roots)
+    proof still_stops_for_cause(before, @growth, next)
     @history = proof_only(@history + [@growth])
   }
 }

@@ -29,7 +29,8 @@ pub type Growth<K: Key + Copy + Owned, V: Copy + Owned> {
   cursors: Set<Text> = Set(),
   // The position of the first node with each key, where the search for a cycle can stop.
   first_places: Map<K, Size> = Map(),
-  // For each node, the item that it was made from, and the replies that have been applied to it.
+  // For each node, the keys above it, the item that it was made from, and the replies it has taken.
+  pub readonly ancestors: ProofOnly<List<List<K>>> = proof_only([]),
   pub readonly origins: ProofOnly<List<Item<K, V>>> = proof_only([]),
   pub readonly taken: ProofOnly<List<List<Reply<K, V>>>> = proof_only([]),
 }
@@ -47,8 +48,10 @@ pub fn Growth.new(roots: [Item<K, V>], budget: Budget) -> Growth<K, V> fails Too
   }
 
   var growth = Growth<K, V> { budget, tree: Tree { nodes: [], root_count: roots.size } }
-  for root in roots {
+  for number, root in roots {
     invariant every node in growth.tree.nodes { node.depth == 0 and node.status is not :node_limit }
+    invariant growth.knows_ancestors()
+    invariant growth.tree.nodes.size == number and growth.are_fresh(0, roots, none)
 
     growth.place(root, none)
   }
@@ -86,13 +89,20 @@ fn Growth.add_page(edit self, children: [Item<K, V>], next: Text?) -> Status {
   claim @budget == old @budget and @current == old @current
   claim if (old self).is_ready() {
     @is_in_order()
+      and @knows_ancestors()
       and @is_open(@current)
       and @has_added(old self, children)
       and @may_become(result, @tree.nodes.size - old @tree.nodes.size == children.size, next)
   }
 
   room = @budget.max_nodes - @tree.nodes.size
-  for child in children.first_items(room) { @place(child, @current) }
+  for number, child in children.first_items(room) {
+    invariant @tree.nodes.size == old @tree.nodes.size + number
+    invariant if (old self).is_ready() { @knows_ancestors() }
+    invariant if (old self).is_ready() { @has_added(old self, children) }
+
+    @place(child, @current)
+  }
 
   if children.size > room { return :node_limit }
 
@@ -107,6 +117,8 @@ fn Growth.add_page(edit self, children: [Item<K, V>], next: Text?) -> Status {
 
 // Adds a node at the end of the tree.
 fn Growth.place(edit self, item: Item<K, V>, parent: Size?) {
+  claim if (old self).knows_ancestors() { @knows_ancestors() }
+
   var depth: Size = 0
   if parent is some(at) {
     if @tree.nodes[at].child_count == 0 { @tree.nodes[at].first_child = @tree.nodes.size }
@@ -124,6 +136,7 @@ fn Growth.place(edit self, item: Item<K, V>, parent: Size?) {
     :loading
   }
 
+  @ancestors = proof_only(@ancestors + [@keys_down_to(parent)])
   _ = @first_places.get_or_insert(item.key, @tree.nodes.size)
   @tree.nodes.push(Node { key: item.key, value: item.value, depth, status, parent })
   @origins = proof_only(@origins + [item])
@@ -132,9 +145,18 @@ fn Growth.place(edit self, item: Item<K, V>, parent: Size?) {
 
 // Whether `parent`, or a node above it, has this key.
 fn Growth.has_ancestor(self, key: K, parent: Size?) -> Bool {
+  claim if @knows_ancestors() and (parent else -1) < @tree.nodes.size {
+    result == @keys_down_to(parent).has(key)
+  }
+
   first_place = @first_places.get(key) else return false
   var above = parent
   while above is some(at) and at >= first_place {
+    invariant if @knows_ancestors() and (parent else -1) < @tree.nodes.size {
+      (above else -1) < @tree.nodes.size
+        and @keys_down_to(above).has(key) == @keys_down_to(parent).has(key)
+    }
+
     if @tree.nodes[at].key == key { return true }
     above = @tree.nodes[at].parent
   }
@@ -144,7 +166,12 @@ fn Growth.has_ancestor(self, key: K, parent: Size?) -> Bool {
 
 // Moves to the next node that's loading. If the tree is full, it stops all such nodes instead.
 fn Growth.move_on(edit self) {
-  claim if (old self).is_in_order() and (old self).is_accounted_for() { @is_sound() }
+  claim if (old self).is_in_order()
+      and (old self).knows_ancestors()
+      and (old self).is_accounted_for() {
+    @is_sound()
+  }
+
   claim @budget == old @budget and @has_only_cut(old self)
 
   is_full = @tree.nodes.size == @budget.max_nodes

@@ -3,7 +3,10 @@ part of growth
 
 // What holds between one reply and the next.
 pub spec fn Growth.is_sound(self) -> Bool {
-  @is_in_order() and @is_accounted_for() and (@current == @tree.nodes.size or @is_open(@current))
+  @is_in_order()
+    and @knows_ancestors()
+    and @is_accounted_for()
+    and (@current == @tree.nodes.size or @is_open(@current))
 }
 
 // There's a node waiting for a reply.
@@ -17,6 +20,7 @@ spec fn Growth.may_become(self, status: Status, did_all_fit: Bool, next: Text?) 
     :complete => did_all_fit and next is none and has_children
     :loading => did_all_fit and next is not none and @cursor == next
     :node_limit => @tree.nodes.size == @budget.max_nodes
+    :cycle | :depth_limit => false
     else => true
   }
 }
@@ -53,6 +57,42 @@ spec fn is_below_its_parent<K: Key + Copy + Owned, V: Copy + Owned>(
   node = nodes.get(at) else return false
   parent = node.parent else return node.depth == 0
   parent < at and node.depth == nodes[parent].depth + 1
+}
+
+// The keys of this node and of those above it, from the root down.
+pub spec fn Growth.keys_down_to(self, place: Size?) -> List<K> {
+  at = place else return []
+  node = @tree.nodes.get(at) else return []
+  above = @ancestors.get(at) else return []
+  above + [node.key]
+}
+
+// `ancestors` agrees with the tree's links, and no key is met before its place in `first_places`.
+spec fn Growth.knows_ancestors(self) -> Bool {
+  @ancestors.size == @tree.nodes.size
+    and (every key: K { (@first_places.get(key) else -1) < @tree.nodes.size })
+    and every at, node in @tree.nodes {
+      (node.parent else -1) < at
+        and identical(@ancestors[at], @keys_down_to(node.parent))
+        and @is_seen_by(node.key, at)
+        and every key in @ancestors[at] { @is_seen_by(key, at) }
+    }
+}
+
+spec fn Growth.is_seen_by(self, key: K, at: Int) -> Bool {
+  @first_places.get(key) is some(first_place) and first_place <= at
+}
+
+// The status that a node has before any reply, and before the tree is full.
+pub spec fn Growth.first_status(self, at: Int) -> Status {
+  node = @tree.nodes.get(at) else return :loading
+  if @origins.get(at) is some(item) and item.is_leaf { return :leaf }
+  if @ancestors.get(at) is some(keys) and keys.has(node.key) { return :cycle }
+  if node.depth == @budget.max_depth { :depth_limit } else { :loading }
+}
+
+pub spec fn is_kept_or_cut(was: Status, now: Status) -> Bool {
+  now == was or (was is :loading and now is :node_limit)
 }
 
 // Adds a reply to those that the current node has taken.
@@ -93,8 +133,7 @@ pub spec fn Growth.are_fresh(self, start: Int, items: [Item<K, V>], parent: Size
         and node.parent == parent
         and node.first_child == node.child_count == 0
         and @taken[at].size == 0
-        and node.status is not :complete
-        and (node.status is :leaf) == @origins[at].is_leaf
+        and is_kept_or_cut(@first_status(at), node.status)
     }
 }
 
@@ -122,6 +161,7 @@ pub spec fn Growth.has_grown(self, before: Growth<K, V>, children: [Item<K, V>])
         and node.child_count == was.child_count + added
         and node.first_child == (if was.child_count == 0 < added { size } else { was.first_child })
         and identical(@origins[at], before.origins[at])
+        and identical(@ancestors.get(at), before.ancestors.get(at))
     }
 }
 
@@ -136,6 +176,7 @@ spec fn Growth.has_added(self, before: Growth<K, V>, children: [Item<K, V>]) -> 
 spec fn Growth.has_only_cut(self, before: Growth<K, V>) -> Bool {
   identical(@taken, before.taken)
     and identical(@origins, before.origins)
+    and identical(@ancestors, before.ancestors)
     and @tree.root_count == before.tree.root_count
     and @tree.nodes.size == before.tree.nodes.size
     and every at, node in before.tree.nodes {
@@ -150,10 +191,9 @@ pub spec fn Growth.has_taken(self, before: Growth<K, V>, reply: Reply<K, V>) -> 
   @has_grown(before, items_of(reply)) and every at, was in before.tree.nodes {
     status = @tree.nodes[at].status
     if at == before.current {
-      identical(@taken[at], before.taken[at] + [reply])
+      identical(@taken[at], before.taken[at] + [reply]) and status is not (:cycle | :depth_limit)
     } else {
-      identical(@taken[at], before.taken[at])
-        and (status == was.status or (was.status is :loading and status is :node_limit))
+      identical(@taken[at], before.taken[at]) and is_kept_or_cut(was.status, status)
     }
   }
 }
