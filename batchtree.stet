@@ -8,8 +8,12 @@ pub module
 part proofs/children, proofs/leaves, proofs/order, proofs/reasons
 
 import ./parts/growth { Growth, shows }
+import ./parts/paging {
+  all_items, goes_on, is_all_so_far, is_ended, is_listing, is_looped, is_once_round, item_count,
+  items_of, listing_is_prefix, listings_agree,
+}
 import ./parts/planner { Planner }
-import ./parts/source { all_items, cursor_after, is_ended, item_count, items_of }
+import ./parts/source
 import ./parts/tree
 
 pub type Item<K: Key + Copy + Owned, V: Copy + Owned> = source.Item<K, V>

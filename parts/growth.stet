@@ -4,7 +4,10 @@
 // replies arrive can't change the tree, and why shallower nodes get the budget first.
 part growth_rules
 
-import ./source { Item, Reply, Request, cursor_after, is_ended, item_count, items_of }
+import ./paging {
+  cursor_after, gives_cursor, goes_on, is_ended, is_looped, is_once_round, item_count, items_of,
+}
+import ./source { Item, Reply, Request }
 import ./tree { Node, Status, Tree }
 
 pub data Budget {
@@ -92,7 +95,12 @@ fn Growth.add_page(edit self, children: [Item<K, V>], next: Text?) -> Status {
       and @knows_ancestors()
       and @is_open(@current)
       and @has_added(old self, children)
-      and @may_become(result, @tree.nodes.size - old @tree.nodes.size == children.size, next)
+      and @may_become(
+        old self,
+        result,
+        @tree.nodes.size - old @tree.nodes.size == children.size,
+        next,
+      )
   }
 
   room = @budget.max_nodes - @tree.nodes.size

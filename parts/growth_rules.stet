@@ -13,15 +13,27 @@ pub spec fn Growth.is_sound(self) -> Bool {
 pub spec fn Growth.is_ready(self) -> Bool { @is_sound() and @is_open(@current) }
 
 // Whether the current node may have this status after a page, whose next cursor is `next`.
-spec fn Growth.may_become(self, status: Status, did_all_fit: Bool, next: Text?) -> Bool {
+spec fn Growth.may_become(
+  self,
+  before: Growth<K, V>,
+  status: Status,
+  did_all_fit: Bool,
+  next: Text?,
+) -> Bool {
   has_children = @tree.nodes.get(@current) is some(node) and node.child_count > 0
   match status {
     :leaf => did_all_fit and next is none and not has_children
     :complete => did_all_fit and next is none and has_children
-    :loading => did_all_fit and next is not none and @cursor == next
-    :node_limit => @tree.nodes.size == @budget.max_nodes
-    :cycle | :depth_limit => false
-    else => true
+    :loading => did_all_fit
+      and next is some(cursor)
+      and not before.cursors.has(cursor)
+      and @cursor == next
+      and every other: Text {
+        @cursors.has(other) == (other == cursor or before.cursors.has(other))
+      }
+    :repeated_cursor => did_all_fit and next is some(cursor) and before.cursors.has(cursor)
+    :node_limit => not did_all_fit and @tree.nodes.size == @budget.max_nodes
+    :cycle | :depth_limit | :failed(_) => false
   }
 }
 
@@ -105,20 +117,34 @@ spec fn Growth.taken_with(self, reply: Reply<K, V>) -> List<List<Reply<K, V>>> {
 spec fn Growth.is_accounted_for(self) -> Bool {
   @origins.size == @taken.size == @tree.nodes.size
     and (if @current < @taken.size and @is_open(@current) {
-      @cursor == cursor_after(@taken[@current])
+      @cursor == cursor_after(@taken[@current]) and every cursor: Text {
+        @cursors.has(cursor) == gives_cursor(@taken[@current], cursor)
+      }
     })
     and every at, node in @tree.nodes {
       pages = @taken[at]
       (if at > @current { pages.size == 0 })
-        and (if node.status is :leaf | :complete | :loading {
-          node.child_count == item_count(pages)
-        })
-        and (if node.status is :loading { pages.size == 0 or cursor_after(pages) is not none })
-        and (if node.status is :leaf {
-          node.child_count == 0 and (pages.size == 0 or is_ended(pages))
-        })
-        and (if node.status is :complete { node.child_count > 0 and is_ended(pages) })
+        and is_once_round(pages)
+        and is_borne_out(node.status, node.child_count, pages)
     }
+}
+
+// Whether a node that has taken these pages may have this status, and this many children.
+spec fn is_borne_out<K: Key + Copy + Owned, V: Copy + Owned>(
+  status: Status,
+  child_count: Int,
+  pages: [Reply<K, V>],
+) -> Bool {
+  has_all = child_count == item_count(pages)
+  match status {
+    :leaf => has_all and child_count == 0 and (pages.size == 0 or is_ended(pages))
+    :complete => has_all and child_count > 0 and is_ended(pages)
+    :loading => has_all and goes_on(pages)
+    :failed(reason) => has_all and pages.last() is some(:failed(given)) and given == reason
+    :repeated_cursor => has_all and is_looped(pages)
+    :node_limit => child_count < item_count(pages) or goes_on(pages)
+    :cycle | :depth_limit => has_all and pages.size == 0
+  }
 }
 
 // The nodes from `start` on were made from these items, and have taken no replies.

@@ -16,31 +16,3 @@ pub type Reply<K: Key + Copy + Owned, V: Copy + Owned> =
   | page(List<Item<K, V>>, Text?)
   // The reason goes in the tree. A failure is final, so make any retries before you report it.
   | failed(Text)
-
-// These describe replies for claims. `pages` is a run of replies about one key, from its first
-// page.
-
-pub spec fn items_of<K: Key + Copy + Owned, V: Copy + Owned>(reply: Reply<K, V>) -> [Item<K, V>] {
-  if reply is :page(items, _) { items } else { [] }
-}
-
-pub spec fn item_count<K: Key + Copy + Owned, V: Copy + Owned>(pages: [Reply<K, V>]) -> Int {
-  pages.sum(page => items_of(page).size)
-}
-
-pub spec fn all_items<K: Key + Copy + Owned, V: Copy + Owned>(
-  pages: [Reply<K, V>],
-) -> List<Item<K, V>> {
-  claim result.size == item_count(pages)
-
-  last = pages.last() else return []
-  all_items(pages[..pages.size - 1]) + items_of(last)
-}
-
-pub spec fn cursor_after<K: Key + Copy + Owned, V: Copy + Owned>(pages: [Reply<K, V>]) -> Text? {
-  if pages.last() is some(:page(_, next)) { next } else { none }
-}
-
-pub spec fn is_ended<K: Key + Copy + Owned, V: Copy + Owned>(pages: [Reply<K, V>]) -> Bool {
-  pages.last() is some(:page(_, none))
-}

@@ -58,34 +58,6 @@ proof fn stays_from_source<K: Key + Copy + Owned, V: Copy + Owned>(
   claim is_from_source(after, replies)
 }
 
-proof fn listings_agree<K: Key + Copy + Owned, V: Copy + Owned>(
-  a: [Reply<K, V>],
-  b: [Reply<K, V>],
-  key: K,
-  replies: Map<Request<K>, Reply<K, V>>,
-  count: Int,
-) {
-  require is_listing(a, key, replies) and is_listing(b, key, replies)
-  require 0 <= count <= min(a.size, b.size)
-
-  claim if count > 0 { identical(a[count - 1], b[count - 1]) }
-
-  if count > 0 { listings_agree(a, b, key, replies, count - 1) }
-}
-
-// These are a key's first pages: each is the reply at the cursor that the one before it gave.
-spec fn is_listing<K: Key + Copy + Owned, V: Copy + Owned>(
-  pages: [Reply<K, V>],
-  key: K,
-  replies: Map<Request<K>, Reply<K, V>>,
-) -> Bool {
-  every number, page in pages {
-    cursor = cursor_after(pages[..number])
-    (number == 0 or cursor is not none)
-      and identical(replies.get(Request { parent: key, cursor }), some(page))
-  }
-}
-
 // Whether the item at this node's place, among the roots or in its parent's pages, has `is_leaf`.
 // A mark on the same key anywhere else doesn't count.
 spec fn is_marked_leaf<K: Key + Copy + Owned, V: Copy + Owned>(

@@ -22,6 +22,86 @@ pub proof fn early_stops_are_true<K: Key + Copy + Owned, V: Copy + Owned>(
   prove is_marked == loader.growth.origins[at].is_leaf
 }
 
+// Unless it's loading or cut for room, any other node has all the children that its key's pages
+// gave, and its status says how those pages end. A failure has the reason that the caller gave.
+pub proof fn status_follows_pages<K: Key + Copy + Owned, V: Copy + Owned>(
+  loader: Loader<K, V>,
+  at: Size,
+  pages: [Reply<K, V>],
+) {
+  require at < loader.tree().nodes.size and is_opened(loader, at)
+  require loader.tree().nodes[at].status is not (:node_limit | :loading)
+  require is_all_so_far(pages, loader.tree().nodes[at].key, loader.replies)
+
+  spec node = loader.tree().nodes[at]
+
+  claim node.child_count == item_count(pages)
+  claim node.status == match pages.last() {
+    some(:failed(reason)) => Status.failed(reason)
+    some(:page(_, none)) => if item_count(pages) == 0 { Status.leaf } else { Status.complete }
+    else => if is_looped(pages) { Status.repeated_cursor } else { Status.loading }
+  }
+
+  has_taken_all(loader, at)
+  listing_is_prefix(pages, loader.growth.taken[at], node.key, loader.replies)
+  listing_is_prefix(loader.growth.taken[at], pages, node.key, loader.replies)
+  prove identical(pages, loader.growth.taken[at])
+}
+
+// A node that's cut for room has lost a child that its pages gave, or has a page that wasn't
+// opened.
+pub proof fn cut_is_unfinished<K: Key + Copy + Owned, V: Copy + Owned>(
+  loader: Loader<K, V>,
+  at: Size,
+) {
+  require at < loader.tree().nodes.size and loader.tree().nodes[at].status is :node_limit
+
+  spec pages = loader.growth.taken[at]
+
+  claim loader.tree().nodes[at].child_count < item_count(pages) or goes_on(pages)
+}
+
+// Whatever its status, a node lacks none of the children that its key's pages have given, if the
+// tree has a node deeper than those would be, or is done and has room to spare.
+pub proof fn no_shallow_child_is_lost<K: Key + Copy + Owned, V: Copy + Owned>(
+  loader: Loader<K, V>,
+  at: Size,
+  pages: [Reply<K, V>],
+) {
+  spec nodes = loader.tree().nodes
+
+  require at < nodes.size and is_opened(loader, at)
+  require is_all_so_far(pages, nodes[at].key, loader.replies)
+  require (loader.is_done() and nodes.size < loader.growth.budget.max_nodes)
+    or any deep in nodes { deep.depth > nodes[at].depth + 1 }
+
+  claim nodes[at].child_count == item_count(pages) and not goes_on(pages)
+
+  status_follows_pages(loader, at, pages)
+}
+
+// Such pages always exist, so the lemmas that require them leave no node out.
+pub proof fn has_taken_all<K: Key + Copy + Owned, V: Copy + Owned>(loader: Loader<K, V>, at: Size) {
+  require at < loader.tree().nodes.size and is_opened(loader, at)
+  require loader.tree().nodes[at].status is not (:node_limit | :loading)
+
+  spec pages = loader.growth.taken[at]
+
+  claim is_all_so_far(pages, loader.tree().nodes[at].key, loader.replies) and not goes_on(pages)
+
+  early_stops_are_true(loader, at)
+  prove is_marked_leaf(loader, at) == loader.growth.origins[at].is_leaf
+}
+
+// A node's pages are wanted unless it's a marked leaf, its own ancestor, or at the depth limit.
+spec fn is_opened<K: Key + Copy + Owned, V: Copy + Owned>(loader: Loader<K, V>, at: Size) -> Bool {
+  nodes = loader.growth.tree.nodes
+  nodes.get(at) is some(node)
+    and not is_marked_leaf(loader, at)
+    and not keys_above(nodes, at).has(node.key)
+    and node.depth != loader.growth.budget.max_depth
+}
+
 // The keys that are met by following a node's `parent` links, from the root down.
 spec fn keys_above<K: Key + Copy + Owned, V: Copy + Owned>(
   nodes: [Node<K, V>],
