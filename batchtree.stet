@@ -62,6 +62,11 @@ pub type Loader<K: Key + Copy + Owned, V: Copy + Owned> {
   // A node is stopped at once if it's a marked leaf, a cycle or at the depth limit, and only then.
   claim stops_for_cause(@growth)
 
+  // No request is handed out twice.
+  claim @planner.is_repeat_free(@replies)
+  claim every request: Request<K> { @planner.asked.count_of(request) <= 1 }
+  claim every method except [next_batch] { @planner.asked == old @planner.asked }
+
   // The budgets are never exceeded.
   claim @growth.tree.nodes.size <= @growth.budget.max_nodes
   claim if @growth.budget.max_depth is some(max_depth) {
@@ -82,7 +87,7 @@ pub fn Loader.new(roots: [Item<K, V>], budget: Budget) -> Loader<K, V> fails Too
     result.growth.budget == budget and identical(result.roots, roots)
   }
 
-  claim if succeeds { result.replies.is_empty() }
+  claim if succeeds { result.replies.is_empty() and result.planner.asked.size == 0 }
 
   first = Growth.new(roots, budget)
   Loader {
@@ -97,10 +102,17 @@ pub fn Loader.new(roots: [Item<K, V>], budget: Budget) -> Loader<K, V> fails Too
 // Returns requests to fetch together, shallowest first. Each is only handed out once, so several
 // batches can be in flight. Returns none if the load is done, or is waiting for replies.
 pub fn Loader.next_batch(edit self, max_size: BatchSize) -> List<Request<K>>? {
-  claim identical(@replies, old @replies)
+  claim identical(@replies, old @replies) and identical(@growth, old @growth)
+  claim @planner.asked == old @planner.asked + (result else [])
+  claim if result is some(requests) {
+    1 <= requests.size <= max_size and every request in requests { not @replies.has(request) }
+  }
 
   var batch = List<Request<K>>()
   while batch.size < max_size and @planner.next(@growth, @replies) is some(request) {
+    invariant @planner.is_repeat_free(@replies)
+    invariant @planner.asked == old @planner.asked + batch
+
     batch.push(request)
   }
 

@@ -2,6 +2,8 @@
 //
 // Replies that are waiting for their turn have a hold on the node budget. The planner counts them,
 // and doesn't ask for a page that it can already tell would find the tree full.
+part planner_rules
+
 import ./growth { Growth }
 import ./source { Reply, Request }
 import ./tree { Node }
@@ -27,6 +29,8 @@ pub type Planner<K: Key + Copy + Owned> {
   has_retreated: Bool = false,
   listings: Map<K, Listing<K>> = Map(),
   due: Heap<Due<K>> = Heap(),
+  // All that `next` has returned.
+  pub readonly asked: ProofOnly<List<Request<K>>> = proof_only([]),
 }
 
 pub fn Planner.new(root_count: Size) -> Planner<K> { Planner { forecast: root_count } }
@@ -37,13 +41,24 @@ pub fn Planner.next<K: Key + Copy + Owned, V: Copy + Owned>(
   growth: Growth<K, V>,
   replies: Map<Request<K>, Reply<K, V>>,
 ) -> Request<K>? {
+  claim if (old self).is_repeat_free(replies) { @is_repeat_free(replies) }
+  claim @asked == if result is some(request) { old @asked + [request] } else { old @asked }
+  claim if result is some(request) { not replies.has(request) }
+
   if growth.needs() is none { return none }
   loop {
+    invariant if (old self).is_repeat_free(replies) { @is_repeat_free(replies) }
+
     // This stops short of the node that the tree is waiting on, since the tree isn't full there.
     while @forecast >= growth.budget.max_nodes { @retreat(growth.tree.nodes[@horizon - 1]) }
 
     while @due.pop(is_sooner) is some(due) {
-      if due.place < @horizon and not replies.has(due.request) { return due.request }
+      invariant if (old self).is_repeat_free(replies) { @is_repeat_free(replies) }
+
+      if due.place < @horizon and not replies.has(due.request) {
+        @asked = proof_only(@asked + [due.request])
+        return due.request
+      }
     }
 
     if @has_retreated { return none }
@@ -57,6 +72,8 @@ fn Planner.advance<K: Key + Copy + Owned, V: Copy + Owned>(
   node: Node<K, V>,
   replies: Map<Request<K>, Reply<K, V>>,
 ) {
+  claim if (old self).is_repeat_free(replies) { @is_repeat_free(replies) }
+
   if node.status is :loading {
     if not @listings.has(node.key) {
       @listings[node.key] = Listing { first_place: @horizon, missing: Request { parent: node.key } }
@@ -91,6 +108,8 @@ pub fn Planner.note_reply<K: Key + Copy + Owned, V: Copy + Owned>(
   request: Request<K>,
   replies: Map<Request<K>, Reply<K, V>>,
 ) {
+  claim if (old self).is_repeat_free(replies) and replies.has(request) { @is_repeat_free(replies) }
+
   listing = @listings.get(request.parent) else return
   if listing.missing == request { @follow(request.parent, replies) }
 }
@@ -101,8 +120,12 @@ fn Planner.follow<K: Key + Copy + Owned, V: Copy + Owned>(
   key: K,
   replies: Map<Request<K>, Reply<K, V>>,
 ) {
+  claim if (old self).may_follow(key, replies) { @is_repeat_free(replies) }
+
   edit listing = @listings[key]
   while listing.missing.take() is some(request) {
+    invariant if (old self).may_follow(key, replies) { @may_follow(key, replies) }
+
     reply = replies.get(request) else {
       @due.push(Due { place: listing.first_place, request }, is_sooner)
       listing.missing = request
