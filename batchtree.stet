@@ -38,7 +38,7 @@ AlreadyAnswered is Shown {
 // node.
 pub type Loader<K: Key + Copy + Owned, V: Copy + Owned> {
   growth: Growth<K, V>,
-  planner: Planner<K>,
+  planner: Planner<K, V>,
   // Replies wait here for their turn, and stay in case their key comes up again.
   replies: Map<Request<K>, Reply<K, V>>,
   roots: ProofOnly<List<Item<K, V>>>,
@@ -66,6 +66,9 @@ pub type Loader<K: Key + Copy + Owned, V: Copy + Owned> {
   claim @planner.is_repeat_free(@replies)
   claim every request: Request<K> { @planner.asked.count_of(request) <= 1 }
   claim every method except [next_batch] { @planner.asked == old @planner.asked }
+
+  // The planner knows each key's first missing page.
+  claim @planner.is_caught_up(@replies) and @planner.is_within_horizon()
 
   // The budgets are never exceeded.
   claim @growth.tree.nodes.size <= @growth.budget.max_nodes
@@ -111,6 +114,7 @@ pub fn Loader.next_batch(edit self, max_size: BatchSize) -> List<Request<K>>? {
   var batch = List<Request<K>>()
   while batch.size < max_size and @planner.next(@growth, @replies) is some(request) {
     invariant @planner.is_repeat_free(@replies)
+    invariant @planner.is_caught_up(@replies) and @planner.is_within_horizon()
     invariant @planner.asked == old @planner.asked + batch
 
     batch.push(request)

@@ -115,3 +115,23 @@ pub proof fn listings_agree<K: Key + Copy + Owned, V: Copy + Owned>(
 
   if count > 0 { listings_agree(a, b, key, replies, count - 1) }
 }
+
+// What follows from adding the next page to a listing.
+pub proof fn one_more_page<K: Key + Copy + Owned, V: Copy + Owned>(
+  pages: [Reply<K, V>],
+  page: Reply<K, V>,
+  key: K,
+  replies: Map<Request<K>, Reply<K, V>>,
+) {
+  require is_listing(pages, key, replies) and is_once_round(pages) and goes_on(pages)
+  require identical(replies.get(Request { parent: key, cursor: cursor_after(pages) }), some(page))
+
+  spec longer = pages + [page]
+
+  claim is_listing(longer, key, replies) and is_once_round(longer)
+  claim every cursor: Text {
+    gives_cursor(longer, cursor) == (gives_cursor(pages, cursor) or next_of(page) == cursor)
+  }
+
+  claim goes_on(longer) == (next_of(page) is some(cursor) and not gives_cursor(pages, cursor))
+}

@@ -5,54 +5,70 @@
 part planner_rules
 
 import ./growth { Growth }
+import ./paging {
+  cursor_after, gives_cursor, goes_on, is_listing, is_once_round, item_count, one_more_page,
+}
 import ./source { Reply, Request }
 import ./tree { Node }
 
 // How far one key's pages have been followed.
-type Listing<K: Key + Copy + Owned> {
+type Listing<K: Key + Copy + Owned, V: Copy + Owned> {
   first_place: Size,      // The position of the first node that needs these pages.
   place_count: Size = 0,  // How many nodes before the horizon use them.
   child_count: Size = 0,  // How many children they have given so far.
   missing: Request<K>?,   // The first page with no reply, or none if the pages have ended.
   cursors: Set<Text> = Set(),
+  pages: ProofOnly<List<Reply<K, V>>> = proof_only([]),
 }
 
 // A request that hasn't been handed out yet. The lower its place, the sooner the tree needs it.
 type Due<K: Key + Copy + Owned> { place: Size, request: Request<K> }
 
-pub type Planner<K: Key + Copy + Owned> {
+pub type Planner<K: Key + Copy + Owned, V: Copy + Owned> {
   // Pages are only asked for on behalf of the nodes before this position.
   horizon: Size = 0,
   // The number of roots, plus the children that the nodes before the horizon are known to have.
   forecast: Int,
   // Replies only add children, so a node that the horizon has given up never gets another chance.
   has_retreated: Bool = false,
-  listings: Map<K, Listing<K>> = Map(),
+  listings: Map<K, Listing<K, V>> = Map(),
   due: Heap<Due<K>> = Heap(),
   // All that `next` has returned.
   pub readonly asked: ProofOnly<List<Request<K>>> = proof_only([]),
 }
 
-pub fn Planner.new(root_count: Size) -> Planner<K> { Planner { forecast: root_count } }
+pub fn Planner.new(root_count: Size) -> Planner<K, V> { Planner { forecast: root_count } }
 
 // Returns the request that the tree will need soonest, of those that haven't been made or answered.
-pub fn Planner.next<K: Key + Copy + Owned, V: Copy + Owned>(
+pub fn Planner.next(
   edit self,
   growth: Growth<K, V>,
   replies: Map<Request<K>, Reply<K, V>>,
 ) -> Request<K>? {
   claim if (old self).is_repeat_free(replies) { @is_repeat_free(replies) }
+  claim if (old self).is_caught_up(replies) and (old self).is_within_horizon() {
+    @is_caught_up(replies) and @is_within_horizon()
+  }
+
   claim @asked == if result is some(request) { old @asked + [request] } else { old @asked }
   claim if result is some(request) { not replies.has(request) }
 
   if growth.needs() is none { return none }
   loop {
+    invariant if (old self).is_caught_up(replies) and (old self).is_within_horizon() {
+      @is_caught_up(replies) and @is_within_horizon()
+    }
+
     invariant if (old self).is_repeat_free(replies) { @is_repeat_free(replies) }
 
     // This stops short of the node that the tree is waiting on, since the tree isn't full there.
     while @forecast >= growth.budget.max_nodes { @retreat(growth.tree.nodes[@horizon - 1]) }
 
     while @due.pop(is_sooner) is some(due) {
+      invariant if (old self).is_caught_up(replies) and (old self).is_within_horizon() {
+        @is_caught_up(replies) and @is_within_horizon()
+      }
+
       invariant if (old self).is_repeat_free(replies) { @is_repeat_free(replies) }
 
       if due.place < @horizon and not replies.has(due.request) {
@@ -67,19 +83,22 @@ pub fn Planner.next<K: Key + Copy + Owned, V: Copy + Owned>(
 }
 
 // Moves the horizon past the node that it's at.
-fn Planner.advance<K: Key + Copy + Owned, V: Copy + Owned>(
-  edit self,
-  node: Node<K, V>,
-  replies: Map<Request<K>, Reply<K, V>>,
-) {
+fn Planner.advance(edit self, node: Node<K, V>, replies: Map<Request<K>, Reply<K, V>>) {
   claim if (old self).is_repeat_free(replies) { @is_repeat_free(replies) }
+  claim if (old self).is_caught_up(replies)
+      and (old self).is_within_horizon()
+      and not old @has_retreated {
+    @is_caught_up(replies) and @is_within_horizon()
+  }
 
   if node.status is :loading {
     if not @listings.has(node.key) {
       @listings[node.key] = Listing { first_place: @horizon, missing: Request { parent: node.key } }
+      prove if (old self).is_caught_up(replies) { @may_be_behind_on(node.key, replies) }
       @follow(node.key, replies)
     }
 
+    prove if (old self).is_caught_up(replies) { @is_caught_up(replies) }
     edit listing = @listings[node.key]
     listing.place_count += 1
     @forecast += listing.child_count
@@ -91,7 +110,7 @@ fn Planner.advance<K: Key + Copy + Owned, V: Copy + Owned>(
 }
 
 // Moves the horizon back over the node before it, which can't use another page.
-fn Planner.retreat<K: Key + Copy + Owned, V: Copy + Owned>(edit self, node: Node<K, V>) {
+fn Planner.retreat(edit self, node: Node<K, V>) {
   if node.status is :loading {
     edit listing = @listings[node.key]
     listing.place_count -= 1
@@ -103,27 +122,25 @@ fn Planner.retreat<K: Key + Copy + Owned, V: Copy + Owned>(edit self, node: Node
 }
 
 // Call this once a request's reply is in `replies`, since it may lead to another page.
-pub fn Planner.note_reply<K: Key + Copy + Owned, V: Copy + Owned>(
-  edit self,
-  request: Request<K>,
-  replies: Map<Request<K>, Reply<K, V>>,
-) {
+pub fn Planner.note_reply(edit self, request: Request<K>, replies: Map<Request<K>, Reply<K, V>>) {
   claim if (old self).is_repeat_free(replies) and replies.has(request) { @is_repeat_free(replies) }
+  claim if (old self).is_caught_up_except(request, replies) { @is_caught_up(replies) }
 
   listing = @listings.get(request.parent) else return
   if listing.missing == request { @follow(request.parent, replies) }
 }
 
 // Follows a key's pages as far as they have arrived, and queues the one after them.
-fn Planner.follow<K: Key + Copy + Owned, V: Copy + Owned>(
-  edit self,
-  key: K,
-  replies: Map<Request<K>, Reply<K, V>>,
-) {
+fn Planner.follow(edit self, key: K, replies: Map<Request<K>, Reply<K, V>>) {
   claim if (old self).may_follow(key, replies) { @is_repeat_free(replies) }
+  claim if (old self).may_be_behind_on(key, replies) { @is_caught_up(replies) }
+  claim every other: K {
+    @listings.get(other)?.first_place == (old @listings).get(other)?.first_place
+  }
 
   edit listing = @listings[key]
   while listing.missing.take() is some(request) {
+    invariant if (old self).may_be_behind_on(key, replies) { @may_be_behind_on(key, replies) }
     invariant if (old self).may_follow(key, replies) { @may_follow(key, replies) }
 
     reply = replies.get(request) else {
@@ -132,6 +149,11 @@ fn Planner.follow<K: Key + Copy + Owned, V: Copy + Owned>(
       return
     }
 
+    proof if (old self).may_be_behind_on(key, replies) {
+      one_more_page(listing.pages, reply, key, replies)
+    }
+
+    listing.pages = proof_only(listing.pages + [reply])
     :page(children, next) = reply else return
     listing.child_count += children.size
     @forecast += children.size * listing.place_count

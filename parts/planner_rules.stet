@@ -3,10 +3,7 @@ part of planner
 
 // No request has been handed out or queued twice. One that has been is either answered or the page
 // that its key is missing, so it can't be queued again.
-pub spec fn Planner.is_repeat_free<K: Key + Copy + Owned, V: Copy + Owned>(
-  self,
-  replies: Map<Request<K>, Reply<K, V>>,
-) -> Bool {
+pub spec fn Planner.is_repeat_free(self, replies: Map<Request<K>, Reply<K, V>>) -> Bool {
   (every key: K {
     if @missing_page(key) is some(request) { request.parent == key }
   })
@@ -19,11 +16,7 @@ pub spec fn Planner.is_repeat_free<K: Key + Copy + Owned, V: Copy + Owned>(
 }
 
 // The key's missing page has just been answered, or hasn't been queued yet.
-spec fn Planner.may_follow<K: Key + Copy + Owned, V: Copy + Owned>(
-  self,
-  key: K,
-  replies: Map<Request<K>, Reply<K, V>>,
-) -> Bool {
+spec fn Planner.may_follow(self, key: K, replies: Map<Request<K>, Reply<K, V>>) -> Bool {
   @is_repeat_free(replies)
     and if @missing_page(key) is some(request) {
       replies.has(request) or @times_planned(request) == 0
@@ -36,4 +29,61 @@ spec fn Planner.times_planned(self, request: Request<K>) -> Int {
 
 spec fn Planner.missing_page(self, key: K) -> Request<K>? {
   if @listings.get(key) is some(listing) { listing.missing } else { none }
+}
+
+// Each key has been followed as far as its pages have arrived, and the next one isn't forgotten.
+pub spec fn Planner.is_caught_up(self, replies: Map<Request<K>, Reply<K, V>>) -> Bool {
+  @has_true_listings(replies) and every key: K { @is_waiting_on(key, replies) }
+}
+
+// The same, but this request's reply may not have been noted yet.
+pub spec fn Planner.is_caught_up_except(
+  self,
+  request: Request<K>,
+  replies: Map<Request<K>, Reply<K, V>>,
+) -> Bool {
+  @has_true_listings(replies) and every key: K {
+    @missing_page(key) == request or @is_waiting_on(key, replies)
+  }
+}
+
+spec fn Planner.may_be_behind_on(self, key: K, replies: Map<Request<K>, Reply<K, V>>) -> Bool {
+  @has_true_listings(replies) and every other: K { other == key or @is_waiting_on(other, replies) }
+}
+
+// A missing page has no reply. It has been queued or handed out, unless its key has been given up.
+spec fn Planner.is_waiting_on(self, key: K, replies: Map<Request<K>, Reply<K, V>>) -> Bool {
+  if @listings.get(key) is some(listing) and listing.missing is some(request) {
+    not replies.has(request)
+      and (@times_planned(request) > 0 or (@has_retreated and listing.first_place >= @horizon))
+  }
+}
+
+spec fn Planner.has_true_listings(self, replies: Map<Request<K>, Reply<K, V>>) -> Bool {
+  (every key: K {
+    if @listings.get(key) is some(listing) { listing.is_true(key, replies) }
+  })
+    and every due in @due.items() {
+      @listings.get(due.request.parent) is some(listing) and listing.first_place == due.place
+    }
+}
+
+// Its fields sum up the pages that it has followed.
+spec fn Listing.is_true(self, key: K, replies: Map<Request<K>, Reply<K, V>>) -> Bool {
+  is_listing(@pages, key, replies)
+    and is_once_round(@pages)
+    and @child_count == item_count(@pages)
+    and (every cursor: Text { @cursors.has(cursor) == gives_cursor(@pages, cursor) })
+    and if goes_on(@pages) {
+      @missing == Request { parent: key, cursor: cursor_after(@pages) }
+    } else {
+      @missing is none
+    }
+}
+
+// Only a retreat leaves a key beyond the horizon.
+pub spec fn Planner.is_within_horizon(self) -> Bool {
+  @has_retreated or every key: K {
+    if @listings.get(key) is some(listing) { listing.first_place < @horizon }
+  }
 }
