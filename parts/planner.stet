@@ -2,7 +2,7 @@
 //
 // Replies that are waiting for their turn have a hold on the node budget. The planner counts them,
 // and doesn't ask for a page that it can already tell would find the tree full.
-part planner_rules
+part forecast_rules, planner_rules
 
 import ./growth { Growth }
 import ./paging {
@@ -33,11 +33,15 @@ pub type Planner<K: Key + Copy + Owned, V: Copy + Owned> {
   has_retreated: Bool = false,
   listings: Map<K, Listing<K, V>> = Map(),
   due: Heap<Due<K>> = Heap(),
+  root_count: ProofOnly<Size>,
+  shares: ProofOnly<List<Share<K>>> = proof_only([]),  // One for each node that has been passed.
   // All that `next` has returned.
   pub readonly asked: ProofOnly<List<Request<K>>> = proof_only([]),
 }
 
-pub fn Planner.new(root_count: Size) -> Planner<K, V> { Planner { forecast: root_count } }
+pub fn Planner.new(root_count: Size) -> Planner<K, V> {
+  Planner { forecast: root_count, root_count: proof_only(root_count) }
+}
 
 // Returns the request that the tree will need soonest, of those that haven't been made or answered.
 pub fn Planner.next(
@@ -91,11 +95,18 @@ fn Planner.advance(edit self, node: Node<K, V>, replies: Map<Request<K>, Reply<K
     @is_caught_up(replies) and @is_within_horizon()
   }
 
+  claim if (old self).is_counted() and (old self).is_within_horizon() and not old @has_retreated {
+    @is_counted()
+  }
+
+  claim @shares == old @shares + [share_of(node)]
+
   if node.status is :loading {
     if not @listings.has(node.key) {
       @listings[node.key] = Listing { first_place: @horizon, missing: Request { parent: node.key } }
       prove if (old self).is_caught_up(replies) { @may_be_behind_on(node.key, replies) }
       @follow(node.key, replies)
+      proof if (old self).is_counted() { stays_counted(old self, self, node.key) }
     }
 
     prove if (old self).is_caught_up(replies) { @is_caught_up(replies) }
@@ -106,11 +117,18 @@ fn Planner.advance(edit self, node: Node<K, V>, replies: Map<Request<K>, Reply<K
     @forecast += node.child_count
   }
 
+  @shares = proof_only(@shares + [share_of(node)])
   @horizon += 1
 }
 
 // Moves the horizon back over the node before it, which can't use another page.
 fn Planner.retreat(edit self, node: Node<K, V>) {
+  claim if (old self).is_counted()
+      and (old @shares).get(old @horizon - 1) == share_of(node)
+      and node.child_count == 0 {
+    @is_counted() and @forecast_for(@horizon + 1) == old @forecast
+  }
+
   if node.status is :loading {
     edit listing = @listings[node.key]
     listing.place_count -= 1
@@ -125,6 +143,7 @@ fn Planner.retreat(edit self, node: Node<K, V>) {
 pub fn Planner.note_reply(edit self, request: Request<K>, replies: Map<Request<K>, Reply<K, V>>) {
   claim if (old self).is_repeat_free(replies) and replies.has(request) { @is_repeat_free(replies) }
   claim if (old self).is_caught_up_except(request, replies) { @is_caught_up(replies) }
+  claim @has_followed(old self, request.parent)
 
   listing = @listings.get(request.parent) else return
   if listing.missing == request { @follow(request.parent, replies) }
@@ -138,8 +157,11 @@ fn Planner.follow(edit self, key: K, replies: Map<Request<K>, Reply<K, V>>) {
     @listings.get(other)?.first_place == (old @listings).get(other)?.first_place
   }
 
+  claim @has_followed(old self, key)
+
   edit listing = @listings[key]
   while listing.missing.take() is some(request) {
+    invariant @has_followed(old self, key)
     invariant if (old self).may_be_behind_on(key, replies) { @may_be_behind_on(key, replies) }
     invariant if (old self).may_follow(key, replies) { @may_follow(key, replies) }
 
