@@ -5,14 +5,14 @@
 
 pub module
 
-part proofs/children, proofs/leaves, proofs/order, proofs/reasons
+part proofs/children, proofs/leaves, proofs/order, proofs/reasons, proofs/requests
 
-import ./parts/growth { Growth, shows }
+import ./parts/growth { Growth, children_before, shows }
 import ./parts/paging {
   all_items, goes_on, is_all_so_far, is_ended, is_listing, is_looped, is_once_round, item_count,
   items_of, listing_is_prefix, listings_agree,
 }
-import ./parts/planner { Planner }
+import ./parts/planner { Planner, fits_after_growth, fits_after_reply, idle_has_asked }
 import ./parts/source
 import ./parts/tree
 
@@ -63,12 +63,11 @@ pub type Loader<K: Key + Copy + Owned, V: Copy + Owned> {
   claim stops_for_cause(@growth)
 
   // No request is handed out twice.
-  claim @planner.is_repeat_free(@replies)
   claim every request: Request<K> { @planner.asked.count_of(request) <= 1 }
   claim every method except [next_batch] { @planner.asked == old @planner.asked }
 
-  // The planner knows each key's first missing page.
-  claim @planner.is_caught_up(@replies) and @planner.is_within_horizon()
+  // The planner knows each key's first missing page, and how much room its replies will take.
+  claim @planner.is_sound(@growth, @replies) and adds_up(@growth)
 
   // The budgets are never exceeded.
   claim @growth.tree.nodes.size <= @growth.budget.max_nodes
@@ -111,13 +110,22 @@ pub fn Loader.next_batch(edit self, max_size: BatchSize) -> List<Request<K>>? {
     1 <= requests.size <= max_size and every request in requests { not @replies.has(request) }
   }
 
+  // A load never stalls. If there's nothing to ask, it's done, or a request is still unanswered.
+  claim if result is none and not @is_done() {
+    any request in @planner.asked { not @replies.has(request) }
+  }
+
+  proof is_up_to_date(self)
   var batch = List<Request<K>>()
   while batch.size < max_size and @planner.next(@growth, @replies) is some(request) {
-    invariant @planner.is_repeat_free(@replies)
-    invariant @planner.is_caught_up(@replies) and @planner.is_within_horizon()
+    invariant @planner.is_sound(@growth, @replies)
     invariant @planner.asked == old @planner.asked + batch
 
     batch.push(request)
+  }
+
+  proof if batch.is_empty() and @growth.needs() is some(needed) {
+    idle_has_asked(@planner, @growth, @replies, needed)
   }
 
   if batch.is_empty() { none } else { batch }
@@ -140,19 +148,24 @@ pub fn Loader.receive(edit self, request: Request<K>, take reply: Reply<K, V>)
 
   if @replies.has(request) { fail AlreadyAnswered {} }
   @replies[request] = reply
+  prove @planner.is_caught_up_except(request, @replies)
   @planner.note_reply(request, @replies)
+  proof fits_after_reply(old @planner, @planner, request.parent, @growth)
   while @growth.needs() is some(needed) and @replies.get(needed) is some(next) {
     invariant @growth.is_sound() and @growth.budget == old @growth.budget
     invariant is_history(@history, @roots, @replies, @growth)
     invariant is_from_source(@growth, @replies)
     invariant is_linked(@growth, @roots)
     invariant stops_for_cause(@growth)
+    invariant @planner.fits(@growth) and adds_up(@growth)
 
     spec before = @growth
     @growth.apply(next)
     proof stays_from_source(before, @growth, needed, next, @replies)
     proof stays_linked(before, @growth, next, @roots)
     proof still_stops_for_cause(before, @growth, next)
+    proof children_are_added(before, @growth, next, @growth.tree.nodes.size)
+    proof fits_after_growth(@planner, before, @growth, next)
     @history = proof_only(@history + [@growth])
   }
 }

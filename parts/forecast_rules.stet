@@ -11,7 +11,7 @@ spec fn share_of<K: Key + Copy + Owned, V: Copy + Owned>(node: Node<K, V>) -> Sh
 }
 
 // The forecast and the counts of places are those of the nodes before the horizon.
-spec fn Planner.is_counted(self) -> Bool {
+pub spec fn Planner.is_counted(self) -> Bool {
   @horizon <= @shares.size
     and @has_retreated == (@horizon < @shares.size)
     and @forecast == @forecast_for(@horizon)

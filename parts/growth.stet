@@ -5,7 +5,8 @@
 part growth_rules
 
 import ./paging {
-  cursor_after, gives_cursor, goes_on, is_ended, is_looped, is_once_round, item_count, items_of,
+  cursor_after, gives_cursor, goes_on, is_all_so_far, is_ended, is_looped, is_once_round,
+  item_count, items_of,
 }
 import ./source { Item, Reply, Request }
 import ./tree { Node, Status, Tree }

@@ -6,11 +6,40 @@ pub spec fn Growth.is_sound(self) -> Bool {
   @is_in_order()
     and @knows_ancestors()
     and @is_accounted_for()
-    and (@current == @tree.nodes.size or @is_open(@current))
+    and (@current == @tree.nodes.size
+      or (@is_open(@current) and @tree.nodes.size < @budget.max_nodes))
 }
 
 // There's a node waiting for a reply.
 pub spec fn Growth.is_ready(self) -> Bool { @is_sound() and @is_open(@current) }
+
+// What the planner relies on while the load goes on: the nodes as far as the current one have taken
+// all of their pages that have arrived, and the rest haven't started.
+pub spec fn Growth.is_up_to_date(self, replies: Map<Request<K>, Reply<K, V>>) -> Bool {
+  @is_sound()
+    and @tree.root_count + children_before(@tree.nodes, @tree.nodes.size) == @tree.nodes.size
+    and if @current < @tree.nodes.size {
+      every at, node in @tree.nodes {
+        (if at > @current { node.child_count == 0 })
+          and if @first_status(at) is not :loading {
+            node.status is not :loading
+          } else if at <= @current {
+            is_all_so_far(@taken[at], node.key, replies)
+              and node.child_count == item_count(@taken[at])
+              and goes_on(@taken[at]) == (node.status is :loading)
+          } else {
+            node.status is :loading
+          }
+      }
+    }
+}
+
+pub spec fn children_before<K: Key + Copy + Owned, V: Copy + Owned>(
+  nodes: [Node<K, V>],
+  end: Int,
+) -> Int {
+  nodes[..max(0, min(end, nodes.size))].sum(node => node.child_count)
+}
 
 // Whether the current node may have this status after a page, whose next cursor is `next`.
 spec fn Growth.may_become(

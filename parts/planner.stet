@@ -2,11 +2,12 @@
 //
 // Replies that are waiting for their turn have a hold on the node budget. The planner counts them,
 // and doesn't ask for a page that it can already tell would find the tree full.
-part forecast_rules, planner_rules
+part forecast_rules, planner_rules, progress_rules
 
-import ./growth { Growth }
+import ./growth { Growth, children_before }
 import ./paging {
-  cursor_after, gives_cursor, goes_on, is_listing, is_once_round, item_count, one_more_page,
+  cursor_after, gives_cursor, goes_on, is_all_so_far, is_listing, is_once_round, item_count,
+  listing_is_prefix, one_more_page,
 }
 import ./source { Reply, Request }
 import ./tree { Node }
@@ -49,34 +50,39 @@ pub fn Planner.next(
   growth: Growth<K, V>,
   replies: Map<Request<K>, Reply<K, V>>,
 ) -> Request<K>? {
-  claim if (old self).is_repeat_free(replies) { @is_repeat_free(replies) }
-  claim if (old self).is_caught_up(replies) and (old self).is_within_horizon() {
-    @is_caught_up(replies) and @is_within_horizon()
-  }
+  spec was_sound = (old self).is_sound(growth, replies) and growth.is_up_to_date(replies)
 
+  claim if was_sound { @is_sound(growth, replies) }
   claim @asked == if result is some(request) { old @asked + [request] } else { old @asked }
-  claim if result is some(request) { not replies.has(request) }
+  claim if result is some(request) { not replies.has(request) and growth.needs() is not none }
+  claim if result is none and growth.needs() is not none { @is_idle(growth) }
 
   if growth.needs() is none { return none }
   loop {
-    invariant if (old self).is_caught_up(replies) and (old self).is_within_horizon() {
-      @is_caught_up(replies) and @is_within_horizon()
-    }
-
-    invariant if (old self).is_repeat_free(replies) { @is_repeat_free(replies) }
+    invariant if was_sound { @is_sound(growth, replies) }
 
     // This stops short of the node that the tree is waiting on, since the tree isn't full there.
-    while @forecast >= growth.budget.max_nodes { @retreat(growth.tree.nodes[@horizon - 1]) }
+    while @forecast >= growth.budget.max_nodes {
+      invariant if was_sound { @is_sound(growth, replies) }
 
-    while @due.pop(is_sooner) is some(due) {
-      invariant if (old self).is_caught_up(replies) and (old self).is_within_horizon() {
-        @is_caught_up(replies) and @is_within_horizon()
+      proof if was_sound { full_is_past_current(self, growth, replies, @horizon) }
+      prove if was_sound {
+        @shares[@horizon - 1] == share_of(growth.tree.nodes[@horizon - 1])
       }
 
-      invariant if (old self).is_repeat_free(replies) { @is_repeat_free(replies) }
+      @retreat(growth.tree.nodes[@horizon - 1])
+    }
+
+    while @due.pop(is_sooner) is some(due) {
+      invariant if was_sound { @is_sound(growth, replies) }
 
       if due.place < @horizon and not replies.has(due.request) {
         @asked = proof_only(@asked + [due.request])
+        prove if was_sound { @is_repeat_free(replies) }
+        prove if was_sound { @has_true_listings(replies) }
+        prove if was_sound { @is_caught_up(replies) }
+        prove if was_sound { @is_counted() }
+        prove if was_sound { @fits(growth) }
         return due.request
       }
     }
@@ -144,6 +150,7 @@ pub fn Planner.note_reply(edit self, request: Request<K>, replies: Map<Request<K
   claim if (old self).is_repeat_free(replies) and replies.has(request) { @is_repeat_free(replies) }
   claim if (old self).is_caught_up_except(request, replies) { @is_caught_up(replies) }
   claim @has_followed(old self, request.parent)
+  claim if (old self).is_within_horizon() { @is_within_horizon() }
 
   listing = @listings.get(request.parent) else return
   if listing.missing == request { @follow(request.parent, replies) }

@@ -1,0 +1,144 @@
+// Proves that the planner never gives up a page that the tree needs. None of this is compiled.
+part of planner
+
+// What holds between one call and the next.
+pub spec fn Planner.is_sound(
+  self,
+  growth: Growth<K, V>,
+  replies: Map<Request<K>, Reply<K, V>>,
+) -> Bool {
+  @is_repeat_free(replies)
+    and @is_caught_up(replies)
+    and @is_within_horizon()
+    and @is_counted()
+    and @fits(growth)
+}
+
+// Its shares are those of this tree's nodes, and the node that it last gave up would fill the tree.
+pub spec fn Planner.fits(self, growth: Growth<K, V>) -> Bool {
+  @root_count == growth.tree.root_count
+    and @shares.size <= growth.tree.nodes.size
+    and (if @has_retreated { @forecast_for(@horizon + 1) >= growth.budget.max_nodes })
+    and every at, share in @shares {
+      node = growth.tree.nodes[at]
+      match share {
+        :listed(key) => node.key == key and growth.first_status(at) is :loading
+        :fixed(count) => node.child_count == count and node.status is not :loading
+      }
+    }
+}
+
+// Nothing is queued, and the horizon can go no further.
+pub spec fn Planner.is_idle(self, growth: Growth<K, V>) -> Bool {
+  @due.items().size == 0 and (@has_retreated or @horizon >= growth.tree.nodes.size)
+}
+
+pub proof fn idle_has_asked<K: Key + Copy + Owned, V: Copy + Owned>(
+  planner: Planner<K, V>,
+  growth: Growth<K, V>,
+  replies: Map<Request<K>, Reply<K, V>>,
+  needed: Request<K>,
+) {
+  require planner.is_sound(growth, replies) and growth.is_up_to_date(replies)
+  require planner.is_idle(growth) and growth.needs() == needed
+
+  claim planner.asked.has(needed)
+
+  if planner.has_retreated {
+    full_is_past_current(planner, growth, replies, planner.horizon + 1)
+  }
+
+  prove planner.shares[growth.current] == :listed(needed.parent)
+  has_the_same_pages(planner, growth, replies, growth.current, needed.parent)
+  prove planner.missing_page(needed.parent) == needed
+  prove planner.is_waiting_on(needed.parent, replies)
+}
+
+// A forecast can only fill the tree by counting nodes after the current one.
+proof fn full_is_past_current<K: Key + Copy + Owned, V: Copy + Owned>(
+  planner: Planner<K, V>,
+  growth: Growth<K, V>,
+  replies: Map<Request<K>, Reply<K, V>>,
+  end: Int,
+) {
+  require planner.is_sound(growth, replies) and growth.is_up_to_date(replies)
+  require growth.needs() is not none and 0 <= end <= planner.shares.size
+  require planner.forecast_for(end) >= growth.budget.max_nodes
+
+  claim end > growth.current + 1
+
+  if end <= growth.current + 1 { forecast_has_come_true(planner, growth, replies, end) }
+  prove children_before(growth.tree.nodes, end)
+    <= children_before(growth.tree.nodes, growth.tree.nodes.size)
+}
+
+// As far as the current node, all the children that are forecast are in the tree already.
+proof fn forecast_has_come_true<K: Key + Copy + Owned, V: Copy + Owned>(
+  planner: Planner<K, V>,
+  growth: Growth<K, V>,
+  replies: Map<Request<K>, Reply<K, V>>,
+  end: Int,
+) {
+  require planner.is_sound(growth, replies) and growth.is_up_to_date(replies)
+  require growth.needs() is not none and 0 <= end <= min(planner.shares.size, growth.current + 1)
+
+  claim planner.forecast_for(end)
+    == growth.tree.root_count + children_before(growth.tree.nodes, end)
+
+  if end > 0 {
+    forecast_has_come_true(planner, growth, replies, end - 1)
+    if planner.shares[end - 1] is :listed(key) {
+      has_the_same_pages(planner, growth, replies, end - 1, key)
+    }
+
+    prove worth(planner.shares[end - 1], planner.listings) == growth.tree.nodes[end - 1].child_count
+  }
+}
+
+proof fn has_the_same_pages<K: Key + Copy + Owned, V: Copy + Owned>(
+  planner: Planner<K, V>,
+  growth: Growth<K, V>,
+  replies: Map<Request<K>, Reply<K, V>>,
+  at: Size,
+  key: K,
+) {
+  require planner.is_sound(growth, replies) and growth.is_up_to_date(replies)
+  require at <= growth.current < growth.tree.nodes.size and planner.shares.get(at) == :listed(key)
+
+  claim planner.listings.get(key) is some(listing) and identical(listing.pages, growth.taken[at])
+
+  pages = planner.listings[key].pages
+  prove planner.is_waiting_on(key, replies)
+  prove is_all_so_far(pages, key, replies)
+  listing_is_prefix(pages, growth.taken[at], key, replies)
+  listing_is_prefix(growth.taken[at], pages, key, replies)
+}
+
+// A reply only adds to the forecast, so what was given up stays out of reach.
+pub proof fn fits_after_reply<K: Key + Copy + Owned, V: Copy + Owned>(
+  before: Planner<K, V>,
+  after: Planner<K, V>,
+  key: K,
+  growth: Growth<K, V>,
+) {
+  require before.is_counted() and before.fits(growth) and after.has_followed(before, key)
+
+  claim after.is_counted() and after.fits(growth)
+
+  stays_counted(before, after, key)
+  if before.has_retreated {
+    gain_counts_for_each_place(before, after, key, before.horizon + 1)
+  }
+}
+
+pub proof fn fits_after_growth<K: Key + Copy + Owned, V: Copy + Owned>(
+  planner: Planner<K, V>,
+  before: Growth<K, V>,
+  after: Growth<K, V>,
+  reply: Reply<K, V>,
+) {
+  require planner.fits(before) and before.is_ready()
+  require after.has_taken(before, reply) and after.budget == before.budget
+
+  claim planner.fits(after)
+}

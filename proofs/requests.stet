@@ -1,0 +1,28 @@
+// Proves that a load asks for what it needs, so that it's done once every request is answered.
+part of batchtree
+
+proof fn is_up_to_date<K: Key + Copy + Owned, V: Copy + Owned>(loader: Loader<K, V>) {
+  claim loader.growth.is_up_to_date(loader.replies)
+}
+
+// Every node is a root, or one of some node's children.
+spec fn adds_up<K: Key + Copy + Owned, V: Copy + Owned>(grown: Growth<K, V>) -> Bool {
+  nodes = grown.tree.nodes
+  grown.tree.root_count + children_before(nodes, nodes.size) == nodes.size
+}
+
+proof fn children_are_added<K: Key + Copy + Owned, V: Copy + Owned>(
+  before: Growth<K, V>,
+  after: Growth<K, V>,
+  reply: Reply<K, V>,
+  end: Int,
+) {
+  require before.is_ready() and after.has_taken(before, reply)
+  require 0 <= end <= after.tree.nodes.size
+
+  spec added = if end > before.current { after.tree.nodes.size - before.tree.nodes.size } else { 0 }
+
+  claim children_before(after.tree.nodes, end) == children_before(before.tree.nodes, end) + added
+
+  if end > 0 { children_are_added(before, after, reply, end - 1) }
+}
