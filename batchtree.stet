@@ -12,7 +12,9 @@ import ./parts/paging {
   all_items, goes_on, is_all_so_far, is_ended, is_listing, is_looped, is_once_round, item_count,
   items_of, listing_is_prefix, listings_agree,
 }
-import ./parts/planner { Planner, fits_after_growth, fits_after_reply, idle_has_asked }
+import ./parts/planner {
+  Planner, fits_after_growth, fits_after_reply, idle_has_asked, unanswered_is_wanted,
+}
 import ./parts/source
 import ./parts/tree
 
@@ -110,6 +112,9 @@ pub fn Loader.next_batch(edit self, max_size: BatchSize) -> List<Request<K>>? {
     1 <= requests.size <= max_size and every request in requests { not @replies.has(request) }
   }
 
+  // Nothing is fetched for a branch that has stopped, or past a loop of pages.
+  claim every request in (result else []) { @planner.is_wanted(request, @growth, @replies) }
+
   // A load never stalls. If there's nothing to ask, it's done, or a request is still unanswered.
   claim if result is none and not @is_done() {
     any request in @planner.asked { not @replies.has(request) }
@@ -122,6 +127,10 @@ pub fn Loader.next_batch(edit self, max_size: BatchSize) -> List<Request<K>>? {
     invariant @planner.asked == old @planner.asked + batch
 
     batch.push(request)
+  }
+
+  prove every request in batch { @planner.is_wanted(request, @growth, @replies) } by {
+    unanswered_is_wanted(@planner, @growth, @replies, request)
   }
 
   proof if batch.is_empty() and @growth.needs() is some(needed) {

@@ -149,7 +149,7 @@ fn Planner.retreat(edit self, node: Node<K, V>) {
 pub fn Planner.note_reply(edit self, request: Request<K>, replies: Map<Request<K>, Reply<K, V>>) {
   claim if (old self).is_repeat_free(replies) and replies.has(request) { @is_repeat_free(replies) }
   claim if (old self).is_caught_up_except(request, replies) { @is_caught_up(replies) }
-  claim @has_followed(old self, request.parent)
+  claim @has_followed(old self, request.parent) and @has_same_keys(old self)
   claim if (old self).is_within_horizon() { @is_within_horizon() }
 
   listing = @listings.get(request.parent) else return

@@ -19,6 +19,9 @@ pub spec fn Planner.fits(self, growth: Growth<K, V>) -> Bool {
   @root_count == growth.tree.root_count
     and @shares.size <= growth.tree.nodes.size
     and (if @has_retreated { @forecast_for(@horizon + 1) >= growth.budget.max_nodes })
+    and (every key: K {
+      if @listings.get(key) is some(listing) { @shares.get(listing.first_place) == :listed(key) }
+    })
     and every at, share in @shares {
       node = growth.tree.nodes[at]
       match share {
@@ -52,6 +55,43 @@ pub proof fn idle_has_asked<K: Key + Copy + Owned, V: Copy + Owned>(
   has_the_same_pages(planner, growth, replies, growth.current, needed.parent)
   prove planner.missing_page(needed.parent) == needed
   prove planner.is_waiting_on(needed.parent, replies)
+}
+
+// A node that's still loading has this key, and this is the first of its pages that's missing. None
+// of those before it was the last, failed, or led back to another.
+pub spec fn Planner.is_wanted(
+  self,
+  request: Request<K>,
+  growth: Growth<K, V>,
+  replies: Map<Request<K>, Reply<K, V>>,
+) -> Bool {
+  @listings.get(request.parent) is some(listing)
+    and growth.tree.nodes.get(listing.first_place) is some(node)
+    and node.key == request.parent
+    and node.status is :loading
+    and is_all_so_far(listing.pages, request.parent, replies)
+    and goes_on(listing.pages)
+    and request.cursor == cursor_after(listing.pages)
+}
+
+pub proof fn unanswered_is_wanted<K: Key + Copy + Owned, V: Copy + Owned>(
+  planner: Planner<K, V>,
+  growth: Growth<K, V>,
+  replies: Map<Request<K>, Reply<K, V>>,
+  request: Request<K>,
+) {
+  require planner.is_sound(growth, replies) and growth.is_up_to_date(replies)
+  require growth.needs() is not none and planner.asked.has(request) and not replies.has(request)
+
+  claim planner.is_wanted(request, growth, replies)
+
+  prove planner.times_planned(request) > 0
+  prove planner.missing_page(request.parent) == request
+
+  at = planner.listings[request.parent].first_place
+  if at <= growth.current {
+    has_the_same_pages(planner, growth, replies, at, request.parent)
+  }
 }
 
 // A forecast can only fill the tree by counting nodes after the current one.
@@ -114,6 +154,10 @@ proof fn has_the_same_pages<K: Key + Copy + Owned, V: Copy + Owned>(
   listing_is_prefix(growth.taken[at], pages, key, replies)
 }
 
+pub spec fn Planner.has_same_keys(self, other: Planner<K, V>) -> Bool {
+  every key: K { @listings.has(key) == other.listings.has(key) }
+}
+
 // A reply only adds to the forecast, so what was given up stays out of reach.
 pub proof fn fits_after_reply<K: Key + Copy + Owned, V: Copy + Owned>(
   before: Planner<K, V>,
@@ -122,6 +166,7 @@ pub proof fn fits_after_reply<K: Key + Copy + Owned, V: Copy + Owned>(
   growth: Growth<K, V>,
 ) {
   require before.is_counted() and before.fits(growth) and after.has_followed(before, key)
+  require after.has_same_keys(before)
 
   claim after.is_counted() and after.fits(growth)
 
