@@ -10,7 +10,7 @@ part proofs/children, proofs/leaves, proofs/order, proofs/reasons, proofs/reques
 import ./parts/growth { Growth, children_before, shows }
 import ./parts/paging {
   all_items, goes_on, is_all_so_far, is_ended, is_listing, is_looped, is_once_round, item_count,
-  items_of, listing_is_prefix, listings_agree,
+  items_of, listing_is_bounded, listing_is_prefix, listings_agree,
 }
 import ./parts/planner {
   Planner, fits_after_growth, fits_after_reply, idle_has_asked, unanswered_is_wanted,
@@ -106,6 +106,7 @@ pub fn Loader.new(roots: [Item<K, V>], budget: Budget) -> Loader<K, V> fails Too
 // Returns requests to fetch together, shallowest first. Each is only handed out once, so several
 // batches can be in flight. Returns none if the load is done, or is waiting for replies.
 pub fn Loader.next_batch(edit self, max_size: BatchSize) -> List<Request<K>>? {
+  claim terminates
   claim identical(@replies, old @replies) and identical(@growth, old @growth)
   claim @planner.asked == old @planner.asked + (result else [])
   claim if result is some(requests) {
@@ -144,6 +145,7 @@ pub fn Loader.next_batch(edit self, max_size: BatchSize) -> List<Request<K>>? {
 // asked for, as from a cache, or after the load is done.
 pub fn Loader.receive(edit self, request: Request<K>, take reply: Reply<K, V>)
     fails AlreadyAnswered {
+  claim terminates
   claim fails == (old @replies).has(request)
   claim if fails {
     identical(self, old self)
@@ -161,6 +163,10 @@ pub fn Loader.receive(edit self, request: Request<K>, take reply: Reply<K, V>)
   @planner.note_reply(request, @replies)
   proof fits_after_reply(old @planner, @planner, request.parent, @growth)
   while @growth.needs() is some(needed) and @replies.get(needed) is some(next) {
+    decreases (
+      @growth.budget.max_nodes - @growth.current,
+      @replies.size - (@growth.taken.get(@growth.current) else []).size,
+    )
     invariant @growth.is_sound() and @growth.budget == old @growth.budget
     invariant is_history(@history, @roots, @replies, @growth)
     invariant is_from_source(@growth, @replies)
@@ -169,6 +175,7 @@ pub fn Loader.receive(edit self, request: Request<K>, take reply: Reply<K, V>)
     invariant @planner.fits(@growth) and adds_up(@growth)
 
     spec before = @growth
+    proof listing_is_bounded(before.taken[before.current], needed.parent, @replies)
     @growth.apply(next)
     proof stays_from_source(before, @growth, needed, next, @replies)
     proof stays_linked(before, @growth, next, @roots)

@@ -38,6 +38,8 @@ pub type Growth<K: Key + Copy + Owned, V: Copy + Owned> {
   pub readonly origins: ProofOnly<List<Item<K, V>>> = proof_only([]),
   pub readonly taken: ProofOnly<List<List<Reply<K, V>>>> = proof_only([]),
 }
+  // A parent comes before its children, so a climb from any node reaches a root.
+  claim every at, node in @tree.nodes { (node.parent else -1) < at }
 
 pub fn Growth.new(roots: [Item<K, V>], budget: Budget) -> Growth<K, V> fails TooManyRoots {
   claim fails == (roots.size > budget.max_nodes)
@@ -76,7 +78,7 @@ pub fn Growth.apply(edit self, reply: Reply<K, V>) {
   // With a `proved require` in place of this `if`, every importer would have to prove the loader's
   // claims again, and those about its history can only be proved inside this package.
   claim if (old self).is_ready() { @is_sound() and @has_taken(old self, reply) }
-  claim @budget == old @budget
+  claim @budget == old @budget and @current >= old @current
 
   status: Status = match reply {
     :page(children, next) => @add_page(children, next)
@@ -85,6 +87,9 @@ pub fn Growth.apply(edit self, reply: Reply<K, V>) {
 
   @tree.nodes[@current].status = status
   @taken = proof_only(@taken_with(reply))
+  prove if (old self).is_ready() { @is_in_order() }
+  prove if (old self).is_ready() { @knows_ancestors() }
+  prove if (old self).is_ready() { @is_accounted_for() }
   @move_on()
 }
 
@@ -161,6 +166,7 @@ fn Growth.has_ancestor(self, key: K, parent: Size?) -> Bool {
   first_place = @first_places.get(key) else return false
   var above = parent
   while above is some(at) and at >= first_place {
+    decreases above else -1
     invariant if @knows_ancestors() and (parent else -1) < @tree.nodes.size {
       (above else -1) < @tree.nodes.size
         and @keys_down_to(above).has(key) == @keys_down_to(parent).has(key)
@@ -181,7 +187,7 @@ fn Growth.move_on(edit self) {
     @is_sound()
   }
 
-  claim @budget == old @budget and @has_only_cut(old self)
+  claim @budget == old @budget and @current >= old @current and @has_only_cut(old self)
 
   is_full = @tree.nodes.size == @budget.max_nodes
   while edit @tree.nodes.get(@current) is some(node) {

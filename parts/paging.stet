@@ -135,3 +135,27 @@ pub proof fn one_more_page<K: Key + Copy + Owned, V: Copy + Owned>(
 
   claim goes_on(longer) == (next_of(page) is some(cursor) and not gives_cursor(pages, cursor))
 }
+
+// Each page answers a different request, so a listing can't go on for longer than the replies do.
+pub proof fn listing_is_bounded<K: Key + Copy + Owned, V: Copy + Owned>(
+  pages: [Reply<K, V>],
+  key: K,
+  replies: Map<Request<K>, Reply<K, V>>,
+) {
+  require is_listing(pages, key, replies) and is_once_round(pages)
+
+  claim pages.size <= replies.size
+
+  pigeonhole(
+    range_list(0, pages.size),
+    number => Request { parent: key, cursor: cursor_before(pages, number) },
+    replies.keys(),
+  )
+}
+
+spec fn cursor_before<K: Key + Copy + Owned, V: Copy + Owned>(
+  pages: [Reply<K, V>],
+  number: Int,
+) -> Text? {
+  if pages.get(number - 1) is some(page) { next_of(page) } else { none }
+}

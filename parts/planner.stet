@@ -7,7 +7,7 @@ part forecast_rules, planner_rules, progress_rules
 import ./growth { Growth, children_before }
 import ./paging {
   cursor_after, gives_cursor, goes_on, is_all_so_far, is_listing, is_once_round, item_count,
-  listing_is_prefix, one_more_page,
+  listing_is_prefix, next_of, one_more_page,
 }
 import ./source { Reply, Request }
 import ./tree { Node }
@@ -59,10 +59,12 @@ pub fn Planner.next(
 
   if growth.needs() is none { return none }
   loop {
+    decreases growth.tree.nodes.size - @horizon
     invariant if was_sound { @is_sound(growth, replies) }
 
     // This stops short of the node that the tree is waiting on, since the tree isn't full there.
     while @forecast >= growth.budget.max_nodes {
+      decreases @horizon
       invariant if was_sound { @is_sound(growth, replies) }
 
       proof if was_sound { full_is_past_current(self, growth, replies, @horizon) }
@@ -74,6 +76,7 @@ pub fn Planner.next(
     }
 
     while @due.pop(is_sooner) is some(due) {
+      decreases @due.size
       invariant if was_sound { @is_sound(growth, replies) }
 
       if due.place < @horizon and not replies.has(due.request) {
@@ -105,7 +108,13 @@ fn Planner.advance(edit self, node: Node<K, V>, replies: Map<Request<K>, Reply<K
     @is_counted()
   }
 
-  claim @shares == old @shares + [share_of(node)]
+  claim @shares == old @shares + [share_of(node)] and @horizon == old @horizon + 1
+  claim every key: K {
+    if @listings.get(key) is some(now)
+        and now.first_place != (old @listings).get(key)?.first_place {
+      now.first_place == old @horizon and share_of(node) == :listed(key)
+    }
+  }
 
   if node.status is :loading {
     if not @listings.has(node.key) {
@@ -168,6 +177,7 @@ fn Planner.follow(edit self, key: K, replies: Map<Request<K>, Reply<K, V>>) {
 
   edit listing = @listings[key]
   while listing.missing.take() is some(request) {
+    decreases (unfollowed(replies.values(), listing.cursors), Int(listing.missing is not none))
     invariant @has_followed(old self, key)
     invariant if (old self).may_be_behind_on(key, replies) { @may_be_behind_on(key, replies) }
     invariant if (old self).may_follow(key, replies) { @may_follow(key, replies) }
@@ -186,7 +196,9 @@ fn Planner.follow(edit self, key: K, replies: Map<Request<K>, Reply<K, V>>) {
     :page(children, next) = reply else return
     listing.child_count += children.size
     @forecast += children.size * listing.place_count
+    spec followed = listing.cursors
     if next is some(cursor) and listing.cursors.add(cursor) {
+      proof one_fewer_unfollowed(replies.values(), followed, listing.cursors, cursor)
       listing.missing = Request { parent: key, cursor }
     }
   }

@@ -87,3 +87,30 @@ pub spec fn Planner.is_within_horizon(self) -> Bool {
     if @listings.get(key) is some(listing) { listing.first_place < @horizon }
   }
 }
+
+// How many of these replies give a cursor that isn't in the set.
+spec fn unfollowed<K: Key + Copy + Owned, V: Copy + Owned>(
+  replies: [Reply<K, V>],
+  cursors: Set<Text>,
+) -> Int {
+  replies.count(reply => next_of(reply) is some(cursor) and not cursors.has(cursor))
+}
+
+proof fn one_fewer_unfollowed<K: Key + Copy + Owned, V: Copy + Owned>(
+  replies: [Reply<K, V>],
+  before: Set<Text>,
+  after: Set<Text>,
+  cursor: Text,
+) {
+  require not before.has(cursor)
+  require every other: Text { after.has(other) == (other == cursor or before.has(other)) }
+
+  claim unfollowed(replies, after) <= unfollowed(replies, before)
+  claim if gives_cursor(replies, cursor) {
+    unfollowed(replies, after) < unfollowed(replies, before)
+  }
+
+  if replies.size > 0 {
+    one_fewer_unfollowed(replies[..replies.size - 1], before, after, cursor)
+  }
+}
