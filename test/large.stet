@@ -56,6 +56,18 @@ fn main() {
     page((request.parent * million + number) * 100, 100, "{number + 1}")
   })
 
+  // The first child's last page leads back to its middle one, and the second child fills the tree.
+  half = million / 2
+  load("a long loop of pages", 100, half + 2, request => match request.parent {
+    0 => page(1, 2)
+    1 => {
+      number = page_number(request) + 1
+      next = if number < half { number } else { half / 2 }
+      :page([Item { key: 3, value: 0, is_leaf: true }], "{next}")
+    }
+    else => page(3, half - 3)
+  })
+
   // Each level has two keys, and both are children of both keys above them.
   load("diamonds", 100, 40, request => page(request.parent / 2 * 2 + 2, 2))
   load("all linked to all", 100, 30, _ => page(0, 30))
