@@ -97,8 +97,6 @@ pub proof fn listing_is_prefix<K: Key + Copy + Owned, V: Copy + Owned>(
   prove every i in 0..min(first.size, all.size) { identical(first[i], all[i]) } by {
     listings_agree(first, all, key, replies, i + 1)
   }
-
-  prove first.size <= all.size
 }
 
 pub proof fn listings_agree<K: Key + Copy + Owned, V: Copy + Owned>(

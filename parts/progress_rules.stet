@@ -51,10 +51,10 @@ pub proof fn idle_has_asked<K: Key + Copy + Owned, V: Copy + Owned>(
     full_is_past_current(planner, growth, replies, planner.horizon + 1)
   }
 
-  prove planner.shares[growth.current] == :listed(needed.parent)
   has_the_same_pages(planner, growth, replies, growth.current, needed.parent)
+
+  // So this is the page that its key is missing. It isn't queued or given up, so it was handed out.
   prove planner.missing_page(needed.parent) == needed
-  prove planner.is_waiting_on(needed.parent, replies)
 }
 
 // A node that's still loading has this key, and this is the first of its pages that's missing. None
@@ -86,7 +86,6 @@ pub proof fn unanswered_is_wanted<K: Key + Copy + Owned, V: Copy + Owned>(
   claim planner.is_wanted(request, growth, replies)
 
   prove planner.times_planned(request) > 0
-  prove planner.missing_page(request.parent) == request
 
   at = planner.listings[request.parent].first_place
   if at <= growth.current {
@@ -108,8 +107,6 @@ proof fn full_is_past_current<K: Key + Copy + Owned, V: Copy + Owned>(
   claim end > growth.current + 1
 
   if end <= growth.current + 1 { forecast_has_come_true(planner, growth, replies, end) }
-  prove children_before(growth.tree.nodes, end)
-    <= children_before(growth.tree.nodes, growth.tree.nodes.size)
 }
 
 // As far as the current node, all the children that are forecast are in the tree already.
@@ -130,8 +127,6 @@ proof fn forecast_has_come_true<K: Key + Copy + Owned, V: Copy + Owned>(
     if planner.shares[end - 1] is :listed(key) {
       has_the_same_pages(planner, growth, replies, end - 1, key)
     }
-
-    prove worth(planner.shares[end - 1], planner.listings) == growth.tree.nodes[end - 1].child_count
   }
 }
 
@@ -148,8 +143,6 @@ proof fn has_the_same_pages<K: Key + Copy + Owned, V: Copy + Owned>(
   claim planner.listings.get(key) is some(listing) and identical(listing.pages, growth.taken[at])
 
   pages = planner.listings[key].pages
-  prove planner.is_waiting_on(key, replies)
-  prove is_all_so_far(pages, key, replies)
   listing_is_prefix(pages, growth.taken[at], key, replies)
   listing_is_prefix(growth.taken[at], pages, key, replies)
 }

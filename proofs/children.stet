@@ -53,9 +53,6 @@ proof fn stays_linked<K: Key + Copy + Owned, V: Copy + Owned>(
 
   claim is_linked(after, roots)
 
-  pages = before.taken[before.current]
-  prove identical((pages + [reply])[..pages.size], pages)
-  prove identical(all_items(after.taken[before.current]), all_items(pages) + items_of(reply))
   prove every at in 0..after.tree.nodes.size { has_its_children(after, at) } by {
     if at < before.tree.nodes.size { prove has_its_children(before, at) }
     cases at == before.current

@@ -19,7 +19,6 @@ pub proof fn early_stops_are_true<K: Key + Copy + Owned, V: Copy + Owned>(
   claim if is_marked or is_own_ancestor or is_deepest { node.child_count == 0 }
 
   ancestors_are_above(loader.growth, at)
-  prove is_marked == loader.growth.origins[at].is_leaf
 }
 
 // Unless it's loading or cut for room, any other node has all the children that its key's pages
@@ -90,7 +89,6 @@ pub proof fn has_taken_all<K: Key + Copy + Owned, V: Copy + Owned>(loader: Loade
   claim is_all_so_far(pages, loader.tree().nodes[at].key, loader.replies) and not goes_on(pages)
 
   early_stops_are_true(loader, at)
-  prove is_marked_leaf(loader, at) == loader.growth.origins[at].is_leaf
 }
 
 // A node's pages are wanted unless it's a marked leaf, its own ancestor, or at the depth limit.
@@ -135,8 +133,6 @@ proof fn still_stops_for_cause<K: Key + Copy + Owned, V: Copy + Owned>(
   require after.is_sound() and after.has_taken(before, reply) and after.budget == before.budget
 
   claim stops_for_cause(after)
-
-  prove every at in 0..before.tree.nodes.size { after.first_status(at) == before.first_status(at) }
 }
 
 spec fn stops_for_cause<K: Key + Copy + Owned, V: Copy + Owned>(grown: Growth<K, V>) -> Bool {
