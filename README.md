@@ -66,18 +66,35 @@ A tree has `roots()`, `children(node)`, `parent(node)`, `depth_first()`, `outlin
 A million nodes take under a second in most shapes, and the loader keeps every reply until it's dropped. Checking a repeated key for a cycle takes time in proportion to its depth, so a million links to the root, spread over 1,000 levels, take about five seconds.
 
 ## What's proved
+**The tree**
 - Two loads with the same roots, budget and replies have the same tree, whatever order the replies came in and however they were batched. If both are done, it doesn't matter that one had replies which the other didn't.
-- A node is only a leaf or complete if its key's last page has arrived, no page before that failed, and it has as many children as those pages gave. The one exception is a key that the source itself marked `is_leaf`.
+- `roots()` has your roots' keys and values, in order. `children(node)` has those of its own key's pages, in order, from the first child on and with no gaps. The tree has no other nodes, and `parent(node)` and `depth` agree with these links.
 - The tree never has more than `max_nodes` nodes, or one deeper than `max_depth`.
-- A node is only marked `:node_limit` if the tree is full and has nothing deeper than that node's children would be.
+- Shallower nodes come first. A node has all the children that its key's pages gave if anything in the tree is deeper than they are, or if the load is done with room to spare. That holds whatever its status says, unless its place was marked `is_leaf`, its key is an ancestor's, or it's at `max_depth`.
+
+**The statuses**
+- A node is only `:leaf` or `:complete` if its key's last page has arrived, no page before that failed, and it has all of their children. It's then a leaf just if there were none. The one exception is a place whose own Item was marked `is_leaf`, which is always a leaf. A mark on the same key elsewhere excuses nothing.
+- Any unmarked node is `:cycle` exactly when an ancestor has its key, and otherwise `:depth_limit` exactly when it's at `max_depth`. Neither has children.
+- A node is only `:failed(reason)` if its key's pages led to a failure with that reason, and only `:repeated_cursor` if two of them gave the same cursor. Both have all the children that came up to there.
+- A node is only `:node_limit` if it lacks a child or has a page that wasn't opened, and the tree is full and has nothing deeper than its children would be.
 - `is_done()` is true exactly when no node is `:loading`.
 
-The proofs are checked for Int keys, and are about calls that return.
+**The requests**
+- No request is handed out twice, or after its reply has come. A batch has from one to `max_size` requests.
+- Each request is for the first missing page of a node that's `:loading`. So nothing is fetched for a cycle, or past a last page, a failure or a repeated cursor.
+- A load never stalls. If every request has been answered and `next_batch` returns none, it's done.
+- `next_batch` and `receive` never loop forever.
+
+**Where the proofs stop**
+- They're checked for Int keys, with Int and Text values.
+- They're about calls that return. Indexes and sums that aren't proved safe are checked at run time, including those in `roots()` and `children(node)`. That none of those checks panics is only tested.
+- They don't bound the number of requests. A source that sends empty pages with new cursors forever will keep you fetching, until you report a failure.
 
 ## What's only tested
-Thousands of random loads are compared with a plain model, which checks that:
-- each node has the right children, in the right order, and the right reason for stopping, including cycles
-- no request is handed out twice, or once the replies so far show that there's no room for it
-- the load is done once every request has been answered
+Thousands of random loads are compared with a plain model. Their sources are tangled, wide, deep or have up to 14 pages for a key, with loops of cursors back to any page. Some loads start from cached replies. Beyond what's proved, they check that:
+- the last of the node budget goes from left to right among nodes of one depth, and a full tree opens no more pages
+- each batch is as full as it can be, with the shallowest requests first
+- no request is handed out once the replies so far show that there's no room for it
+- `depth_first()` and `outline(label)` list every node, in order
 
-The ways of reading a tree have example tests, and test/large.stet loads a million nodes in seven shapes.
+Text keys have example tests, and test/large.stet loads a million nodes in eight shapes.

@@ -1,4 +1,4 @@
-// Proves that a load asks for what it needs, so that it's done once every request is answered.
+// Proves the facts about the tree that the planner needs, for the claims on `next_batch`.
 part of batchtree
 
 proof fn is_up_to_date<K: Key + Copy + Owned, V: Copy + Owned>(loader: Loader<K, V>) {
