@@ -33,6 +33,17 @@ test "an outline marks the unfinished branches, and no others" {
     """
 }
 
+test "a line break in a label or a reason doesn't part a node from its mark" {
+  var loader = start("a b")
+  refuse(edit loader, "a", "timed out")
+  refuse(edit loader, "b", "502\r\nBad Gateway")
+  expect loader.tree().outline(node => "Nice post.\n\nThanks, {node.key}\n") == """
+    Nice post. Thanks, a [failed: timed out]
+    Nice post. Thanks, b [failed: 502 Bad Gateway]
+
+    """
+}
+
 expect start("").tree().outline(node => node.key) == ""
 
 test "each status has its own words" {
