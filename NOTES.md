@@ -23,3 +23,4 @@
 - A loop of pages is seen when a cursor repeats. The first page is asked for with no cursor, so a loop back to it shows its children twice.
 - There's no limit on a key's pages. If a source sends empty ones with new cursors forever, it's for the caller to report a failure.
 - Which requests are made may depend on the order of the replies, though the tree doesn't.
+- An outline has one line for each node, so line breaks inside a label or a failure's reason become a space. The node's own value and status keep them.

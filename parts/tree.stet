@@ -73,13 +73,20 @@ pub fn Tree.depth_first(self) -> List<read Node<K, V>> {
 }
 
 // Returns a line for each node, indented by its depth. An unfinished one's says why it stopped.
+// Line breaks inside a label or a failure's reason are shown as a space.
 pub fn Tree.outline(self, label: fn(Node<K, V>) -> Text) -> Text {
   var text = ""
   for node in @depth_first() {
-    text.add("  ".repeat(node.depth) + label(node))
-    if node.status.is_unfinished() { text.add(" [{node.status}]") }
+    text.add("  ".repeat(node.depth) + on_one_line(label(node)))
+    if node.status.is_unfinished() { text.add(" [{on_one_line("{node.status}")}]") }
     text.add("\n")
   }
 
   text
+}
+
+const line_breaks = ascii_set("\r\n")
+
+fn on_one_line(text: Str) -> Text {
+  text.split_in(line_breaks).filter(line => not line.is_empty()).join(" ")
 }
