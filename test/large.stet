@@ -3,9 +3,11 @@
 import batchtree { Budget, Item, Loader, Reply, Request }
 
 const million = 1_000_000
+const time_limit = 60s  // For each shape. They take about a second.
 
 type Answer = Reply<Int, Int>
 data Unexpected { shape: Text, nodes: Size, requests: Size }
+data TooSlow { shape: Text, nodes: Size }
 
 fn page(first: Int, count: Size, take next: Text? = none) -> Answer {
   :page(List.filled_by(count, i => Item { key: first + i, value: 0 }), next)
@@ -28,6 +30,9 @@ fn load(shape: Str, batch_size: Int, max_requests: Size, source: fn(Request<Int>
     for request in reverse in_flight { loader.receive(request, source(request)) }
     requests += in_flight.size
     rounds += 1
+    if Clock.monotonic() - started > time_limit {
+      fail TooSlow { shape, nodes: loader.tree().nodes.size }
+    }
   }
 
   nodes = loader.tree().depth_first().size
@@ -72,9 +77,20 @@ fn main() {
   load("diamonds", 100, 40, request => page(request.parent / 2 * 2 + 2, 2))
   load("all linked to all", 100, 30, _ => page(0, 30))
 
-  // This is the worst shape for finding cycles: nearly every node takes a climb to the root.
+  // In the rest, a key comes up again far below where it was first seen, so it could be a cycle.
   load("1,000 levels that link home", 100, 1000, request => {
     next = Item { key: request.parent + 1, value: 0 }
     :page([next] + List.filled(999, Item { key: 0, value: 0 }), none)
+  })
+
+  load("a long history with one dependency", 100, half + 1, request => match request.parent {
+    -1 => :page([], none)
+    else => :page([Item { key: request.parent + 1, value: 0 }, Item { key: -1, value: 0 }], none)
+  })
+
+  // One branch is 100,000 commits ahead of the other, and they share the rest.
+  load("two branches of a history", 100, 600_001, request => match request.parent {
+    0 => :page([Item { key: 1, value: 0 }, Item { key: 100_001, value: 0 }], none)
+    else => page(request.parent + 1, 1)
   })
 }
