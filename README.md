@@ -63,7 +63,7 @@ A tree has `roots()`, `children(node)`, `parent(node)`, `depth_first()`, `outlin
 
 `status.is_unfinished()` is true for all but the first two. A key with several parents is shown in full under each, and each place counts toward `max_nodes`.
 
-A million nodes take under a second in most shapes, and the loader keeps every reply until it's dropped. Checking a repeated key for a cycle takes time in proportion to its depth, so a million links to the root, spread over 1,000 levels, take about five seconds.
+A million nodes take about a second or less, however deep the tree is. The loader keeps every reply until it's dropped.
 
 ## What's proved
 **The tree**
@@ -97,4 +97,4 @@ Thousands of random loads are compared with a plain model. Their sources are tan
 - no request is handed out once the replies so far show that there's no room for it
 - `depth_first()` and `outline(label)` list every node, in order
 
-Text keys have example tests, and test/large.stet loads a million nodes in eight shapes.
+Text keys have example tests. Speed is only tested too: test/large.stet loads a million nodes in ten shapes, and test/deep.stet times random sources that are tens of thousands of levels deep.

@@ -4,6 +4,8 @@
 // replies arrive can't change the tree, and why shallower nodes get the budget first.
 part growth_rules
 
+import ./number_set { NumberSet }
+import ./numbering { Numbering }
 import ./paging {
   cursor_after, gives_cursor, goes_on, is_all_so_far, is_ended, is_looped, is_once_round,
   item_count, items_of,
@@ -31,8 +33,9 @@ pub type Growth<K: Key + Copy + Owned, V: Copy + Owned> {
   // The cursor of the page that the current node needs, and all that it has been given so far.
   cursor: Text? = none,
   cursors: Set<Text> = Set(),
-  // The position of the first node with each key, where the search for a cycle can stop.
-  first_places: Map<K, Size> = Map(),
+  // For each node from the current one on, the keys above it, which would be a cycle below it.
+  above: List<NumberSet> = [],
+  numbering: Numbering<K> = Numbering.new(),
   // For each node, the keys above it, the item that it was made from, and the replies it has taken.
   pub readonly ancestors: ProofOnly<List<List<K>>> = proof_only([]),
   pub readonly origins: ProofOnly<List<Item<K, V>>> = proof_only([]),
@@ -59,7 +62,7 @@ pub fn Growth.new(roots: [Item<K, V>], budget: Budget) -> Growth<K, V> fails Too
     invariant growth.knows_ancestors()
     invariant growth.tree.nodes.size == number and growth.are_fresh(0, roots, none)
 
-    growth.place(root, none)
+    growth.place(root, none, :empty)
   }
 
   growth.move_on()
@@ -110,12 +113,13 @@ fn Growth.add_page(edit self, children: [Item<K, V>], next: Text?) -> Status {
   }
 
   room = @budget.max_nodes - @tree.nodes.size
+  above = if children.is_empty() { NumberSet.empty } else { @keys_above_children() }
   for number, child in children.first_items(room) {
     invariant @tree.nodes.size == old @tree.nodes.size + number
     invariant if (old self).is_ready() { @knows_ancestors() }
     invariant if (old self).is_ready() { @has_added(old self, children) }
 
-    @place(child, @current)
+    @place(child, @current, above)
   }
 
   if children.size > room { return :node_limit }
@@ -129,9 +133,12 @@ fn Growth.add_page(edit self, children: [Item<K, V>], next: Text?) -> Status {
   if @tree.nodes[@current].child_count == 0 { :leaf } else { :complete }
 }
 
-// Adds a node at the end of the tree.
-fn Growth.place(edit self, item: Item<K, V>, parent: Size?) {
-  claim if (old self).knows_ancestors() { @knows_ancestors() }
+// Adds a node at the end of the tree. `above` has the keys of its parent and of those above that.
+fn Growth.place(edit self, item: Item<K, V>, parent: Size?, above: NumberSet) {
+  claim if (old self).knows_ancestors()
+      and (old @numbering).stands_for(above, (old self).keys_down_to(parent)) {
+    @knows_ancestors()
+  }
 
   var depth: Size = 0
   if parent is some(at) {
@@ -142,7 +149,7 @@ fn Growth.place(edit self, item: Item<K, V>, parent: Size?) {
 
   status: Status = if item.is_leaf {
     :leaf
-  } else if @has_ancestor(item.key, parent) {
+  } else if @numbering.has(above, item.key) {
     :cycle
   } else if depth == @budget.max_depth {
     :depth_limit
@@ -151,32 +158,19 @@ fn Growth.place(edit self, item: Item<K, V>, parent: Size?) {
   }
 
   @ancestors = proof_only(@ancestors + [@keys_down_to(parent)])
-  _ = @first_places.get_or_insert(item.key, @tree.nodes.size)
+  @above.push(above)
   @tree.nodes.push(Node { key: item.key, value: item.value, depth, status, parent })
   @origins = proof_only(@origins + [item])
   @taken = proof_only(@taken + [[]])
 }
 
-// Whether `parent`, or a node above it, has this key.
-fn Growth.has_ancestor(self, key: K, parent: Size?) -> Bool {
-  claim if @knows_ancestors() and (parent else -1) < @tree.nodes.size {
-    result == @keys_down_to(parent).has(key)
+// Returns the current node's key and those above it.
+fn Growth.keys_above_children(edit self) -> NumberSet {
+  claim if (old self).is_ready() {
+    @knows_ancestors() and @numbering.stands_for(result, @keys_down_to(@current))
   }
 
-  first_place = @first_places.get(key) else return false
-  var above = parent
-  while above is some(at) and at >= first_place {
-    decreases above else -1
-    invariant if @knows_ancestors() and (parent else -1) < @tree.nodes.size {
-      (above else -1) < @tree.nodes.size
-        and @keys_down_to(above).has(key) == @keys_down_to(parent).has(key)
-    }
-
-    if @tree.nodes[at].key == key { return true }
-    above = @tree.nodes[at].parent
-  }
-
-  false
+  @numbering.plus(@above[@current], @tree.nodes[@current].key)
 }
 
 // Moves to the next node that's loading. If the tree is full, it stops all such nodes instead.
@@ -196,6 +190,7 @@ fn Growth.move_on(edit self) {
       node.status = :node_limit
     }
 
+    @above[@current] = :empty  // This frees what no later node shares.
     @current += 1
     @cursor = none
     @cursors = Set()

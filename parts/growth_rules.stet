@@ -108,20 +108,13 @@ pub spec fn Growth.keys_down_to(self, place: Size?) -> List<K> {
   above + [node.key]
 }
 
-// `ancestors` agrees with the tree's links, and no key is met before its place in `first_places`.
+// `ancestors` agrees with the tree's links, and `above` agrees with it wherever it's still needed.
 spec fn Growth.knows_ancestors(self) -> Bool {
-  @ancestors.size == @tree.nodes.size
-    and (every key: K { (@first_places.get(key) else -1) < @tree.nodes.size })
-    and every at, node in @tree.nodes {
-      (node.parent else -1) < at
-        and identical(@ancestors[at], @keys_down_to(node.parent))
-        and @is_seen_by(node.key, at)
-        and every key in @ancestors[at] { @is_seen_by(key, at) }
-    }
-}
-
-spec fn Growth.is_seen_by(self, key: K, at: Int) -> Bool {
-  @first_places.get(key) is some(first_place) and first_place <= at
+  @ancestors.size == @above.size == @tree.nodes.size and every at, node in @tree.nodes {
+    (node.parent else -1) < at
+      and identical(@ancestors[at], @keys_down_to(node.parent))
+      and if at >= @current { @numbering.stands_for(@above[at], @ancestors[at]) }
+  }
 }
 
 // The status that a node has before any reply, and before the tree is full.
