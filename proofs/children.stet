@@ -53,10 +53,7 @@ proof fn stays_linked<K: Key + Copy + Owned, V: Copy + Owned>(
 
   claim is_linked(after, roots)
 
-  prove every at in 0..after.tree.nodes.size { has_its_children(after, at) } by {
-    if at < before.tree.nodes.size { prove has_its_children(before, at) }
-    cases at == before.current
-  }
+  prove every at in 0..after.tree.nodes.size { has_its_children(after, at) }
 }
 
 spec fn is_linked<K: Key + Copy + Owned, V: Copy + Owned>(
