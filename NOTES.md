@@ -5,6 +5,9 @@
 - **Who gets the last of the node budget, among nodes of one depth?** They're taken from left to right, so earlier parents get all of their children before later ones get any.
 - **What if the roots alone are over the node budget?** The load is refused, since a root that was left out would have no branch to say so.
 - **What if the source marks a key `is_leaf` in one place, and not in another?** Each place is believed. The marked one is a leaf, even if the other's request fails.
+- **Should an empty cursor end the pages?** It's a cursor like any other, and only none ends them. But many APIs end with `""`, and a caller who passes that on has the first page fetched and shown again, under `:repeated_cursor`.
+- **Should a page that repeats a cursor be shown?** It is, since its children may be new. But the first page is asked for with no cursor, so a loop back to it shows its children twice, and they take up the node budget.
+- **Should there be a budget for pages?** There's none. If a source sends empty ones with new cursors forever, it's for the caller to report a failure.
 
 ## Rules that must always hold
 1. The same replies give me the same tree, whatever order they arrive in.
@@ -19,8 +22,5 @@
 - If several statuses fit a new node, `is_leaf` comes first, then a cycle, then the depth limit, and then the node limit.
 - A full tree opens no more pages. So a node that it hadn't reached is `:node_limit`, even if a reply had said that it was empty or had failed.
 - A child that one parent lists twice is shown twice, since the two may have different values.
-- An empty cursor is a cursor like any other. Only none ends the pages.
-- A loop of pages is seen when a cursor repeats. The first page is asked for with no cursor, so a loop back to it shows its children twice.
-- There's no limit on a key's pages. If a source sends empty ones with new cursors forever, it's for the caller to report a failure.
 - Which requests are made may depend on the order of the replies, though the tree doesn't.
 - An outline has one line for each node, so line breaks inside a label or a failure's reason become a space. The node's own value and status keep them.

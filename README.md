@@ -44,6 +44,7 @@ demo/main.stet is a longer example, with pages and both limits.
 | `tree()` | Returns the tree so far. |
 
 - **Answer every request.** If your query returns no rows for a parent, reply `:page([], none)`. A request is only handed out once, and the tree waits for it.
+- **End the pages with none.** If your API ends them with an empty cursor, pass none in its place, or it will be asked for as another page.
 - **Retry before you report a failure,** since a failure is final. The pages before it stay in the tree.
 - **Set `is_leaf` on an Item** if the source says that it has no children, and they won't be asked for.
 
@@ -63,7 +64,7 @@ A tree has `roots()`, `children(node)`, `parent(node)`, `depth_first()`, `outlin
 
 `status.is_unfinished()` is true for all but the first two. A key with several parents is shown in full under each, and each place counts toward `max_nodes`.
 
-A million nodes take about a second or less, however deep the tree is. The loader keeps every reply until it's dropped.
+A million nodes take about a second or less, however deep the tree is. The loader keeps every reply until it's dropped. Empty pages use none of the budget, but are read again at each of their key's places, so 1,000 of them for a key with 100,000 places take about six seconds.
 
 ## What's proved
 **The tree**
@@ -86,8 +87,9 @@ A million nodes take about a second or less, however deep the tree is. The loade
 - `next_batch` and `receive` never loop forever.
 
 **Where the proofs stop**
-- They're checked for Int keys, with Int and Text values.
+- They're for Int keys, with Int and Text values. With Text keys the same code runs, but there are only example tests.
 - They're about calls that return. Indexes and sums that aren't proved safe are checked at run time, including those in `roots()` and `children(node)`. That none of those checks panics is only tested.
+- They're about a node's `status`. That `is_unfinished()` and `outline(label)` report it correctly is only tested.
 - They don't bound the number of requests. A source that sends empty pages with new cursors forever will keep you fetching, until you report a failure.
 
 ## What's only tested
@@ -95,6 +97,6 @@ Thousands of random loads are compared with a plain model. Their sources are tan
 - the last of the node budget goes from left to right among nodes of one depth, and a full tree opens no more pages
 - each batch is as full as it can be, with the shallowest requests first
 - no request is handed out once the replies so far show that there's no room for it
-- `depth_first()` and `outline(label)` list every node, in order
+- `depth_first()` and `outline(label)` list every node, in order, and the outline marks just the unfinished ones
 
-Text keys have example tests. Speed is only tested too: test/large.stet loads a million nodes in ten shapes, and test/deep.stet times random sources that are tens of thousands of levels deep.
+Speed is only tested too: test/large.stet loads a million nodes in ten shapes, and test/deep.stet times random sources that are tens of thousands of levels deep.
