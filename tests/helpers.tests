@@ -3,7 +3,10 @@ import batchtree { Budget, Item, Loader, Reply, Request, Status }
 
 pub type Names = Loader<Text, Int>
 
-pub fn items(keys: Str) -> List<Item<Text, Int>> { keys.words().map(key => Item { key, value: 0 }) }
+// A key that's written with a dot after it, as in "a.", is marked as a leaf.
+pub fn items(keys: Str) -> List<Item<Text, Int>> {
+  keys.words().map(key => Item { key: key.trim_suffix("."), value: 0, is_leaf: key.ends_with(".") })
+}
 
 pub fn start(roots: Str, max_nodes: Size = 100) -> Names {
   Loader.new(items(roots), Budget { max_nodes })

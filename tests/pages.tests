@@ -1,4 +1,4 @@
-import ./helpers { answer, ask, keys, refuse, start, statuses }
+import ./helpers { answer, ask, items, keys, refuse, start, statuses }
 
 test "the next pages of several parents are fetched together" {
   var loader = start("a b")
@@ -27,6 +27,39 @@ test "an empty page only makes a leaf if it's the last" {
   expect statuses(loader) == [:loading] and ask(edit loader) == "a@"
   answer(edit loader, "a@", "")
   expect statuses(loader) == [:leaf]
+}
+
+test "an empty cursor ends the pages, and a space doesn't" {
+  var loader = start("a b c")
+  expect ask(edit loader) == "a b c"
+  answer(edit loader, "a", "x.", next: "")
+  answer(edit loader, "b", "", next: "")
+  answer(edit loader, "c", "y.", next: " ")
+  expect ask(edit loader) == "c@ "
+  answer(edit loader, "c@ ", "z.", next: "")
+  expect loader.is_done() and keys(loader) == "a b c x y z"
+  expect statuses(loader)[..3] == [:complete, :leaf, :complete]
+  expect loader.tree().roots().map(root => root.child_count) == [1, 0, 2]
+}
+
+test "a reply for the empty cursor is accepted, and never used" {
+  var loader = start("a")
+  answer(edit loader, "a@", "unused")
+  expect ask(edit loader) == "a"
+  answer(edit loader, "a", "x.", next: "")
+  expect loader.is_done() and keys(loader) == "a x"
+}
+
+test "a source that takes an empty cursor for its first page has each child shown once" {
+  var loader = start("root")
+  while loader.next_batch(100) is some(batch) {
+    for request in batch {
+      children = if request.parent == "root" { "a b c" } else { "x. y. z." }
+      loader.receive(request, :page(items(children), ""))
+    }
+  }
+
+  expect keys(loader) == "root a b c x y z x y z x y z"
 }
 
 test "a page that fills the tree doesn't complete its parent, unless it's the last" {
