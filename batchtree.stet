@@ -116,6 +116,9 @@ pub fn Loader.next_batch(edit self, max_size: BatchSize) -> List<Request<K>>? {
   // Nothing is fetched for a branch that has stopped, or past a loop of pages.
   claim every request in (result else []) { @planner.is_wanted(request, @growth, @replies) }
 
+  // A source would take an empty cursor to mean its first page.
+  claim every request in (result else []) { request.cursor != "" }
+
   // A load never stalls. If there's nothing to ask, it's done, or a request is still unanswered.
   claim if result is none and not @is_done() {
     any request in @planner.asked { not @replies.has(request) }

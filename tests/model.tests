@@ -11,7 +11,7 @@ table Shape | keys: Size | roots: Size | pages: Size | page_size: Size | depth: 
   deep      | 30         | 2           | 2           | 0               | 50
 }
 
-type Ending = last | failure | back_to(Size)
+type Ending = no_cursor | empty_cursor | failure | back_to(Size)
 type Listing { pages: List<List<Item<Int, Int>>>, ending: Ending }
 type World { roots: List<Item<Int, Int>>, listings: List<Listing>, budget: Budget }
 
@@ -38,7 +38,8 @@ fn Shape.random_listing(self, edit rng: random.Rng, key: Int) -> Listing {
   ending: Ending = match rng.below(8) {
     0 => :failure
     1 | 2 => :back_to(rng.below(pages.size))
-    else => :last
+    3 | 4 => :empty_cursor
+    else => :no_cursor
   }
 
   Listing { pages, ending }
@@ -55,13 +56,15 @@ fn Shape.random_world(self, edit rng: random.Rng) -> World {
   }
 }
 
-// All keys use the same cursors, and one of them is empty.
+// All keys use the same cursors, and one of them is a space.
 fn cursor_of(page: Size) -> Text {
-  if page == 2 { "" } else { "{page}" }
+  if page == 2 { " " } else { "{page}" }
 }
 
+// As in many APIs, an empty cursor means the first page.
 fn page_at(cursor: Text?) -> Size {
-  if cursor == "" { return 2 }
+  if cursor == "" { return 0 }
+  if cursor == " " { return 2 }
   (cursor else "0").to_int() else panic("a cursor is a page's number")
 }
 
@@ -71,7 +74,8 @@ fn World.reply(self, request: Request<Int>) -> Reply<Int, Int> {
   page = listing.pages.get(number) else return :failed("no page {number} of {request.parent}")
   if number + 1 < listing.pages.size { return :page(page, cursor_of(number + 1)) }
   match listing.ending {
-    :last => :page(page, none)
+    :no_cursor => :page(page, none)
+    :empty_cursor => :page(page, "")
     :failure => :page(page, cursor_of(number + 1))
     :back_to(earlier) => :page(page, cursor_of(earlier))
   }
@@ -96,7 +100,11 @@ fn World.expected(self) -> List<Row> {
     key = path[path.size - 1]
     listing = @listings[key]
     var status: Status = match listing.ending {
-      :last => if listing.pages.all(page => page.is_empty()) { :leaf } else { :complete }
+      :no_cursor | :empty_cursor => if listing.pages.all(page => page.is_empty()) {
+        :leaf
+      } else {
+        :complete
+      }
       :failure => :failed("no page {listing.pages.size} of {key}")
       :back_to(_) => :repeated_cursor
     }
@@ -153,7 +161,8 @@ fn useful_requests(
     while answered.has(request) and visited.add(request) {
       :page(children, next) = world.reply(request) else break
       size += children.size
-      request.cursor = next else break
+      if next is none or next == "" { break }
+      request.cursor = next
     }
 
     if size < world.budget.max_nodes and not answered.has(request) { useful.push_unique(request) }
@@ -164,12 +173,19 @@ fn useful_requests(
 
 fn World.random_request(self, edit rng: random.Rng) -> Request<Int> {
   parent = rng.below(@listings.size)
-  page = rng.below(@listings[parent].pages.size + 4)
-  Request { parent, cursor: if page == 0 { none } else { cursor_of(page - 1) } }
+  cursor: Text? = match rng.below(@listings[parent].pages.size + 5) {
+    0 => none
+    1 => ""
+    else => cursor_of(rng.below(@listings[parent].pages.size + 3))
+  }
+
+  Request { parent, cursor }
 }
 
+type Load { tree: Tree<Int, Int>, requests: List<Request<Int>> }
+
 // Mixes asking, answering what's in flight, and answering what hasn't been asked.
-fn load_at_random(world: World, edit rng: random.Rng) -> Tree<Int, Int> {
+fn load_at_random(world: World, edit rng: random.Rng) -> Load {
   var loader = Loader.new(world.roots, world.budget)
   var asked = Set<Request<Int>>(), answered = Set<Request<Int>>()
 
@@ -202,15 +218,26 @@ fn load_at_random(world: World, edit rng: random.Rng) -> Tree<Int, Int> {
   }
 
   expect loader.is_done()
-  loader.tree()
+  Load { tree: loader.tree(), requests: asked.keys() }
 }
 
 test "every order of replies gives the model's tree, from just the useful requests" (seed: u64) {
   var rng = random.new(seed)
   world = each(Shape.all).random_world(edit rng)
-  tree = load_at_random(world, edit rng)
+  tree = load_at_random(world, edit rng).tree
   expect rows_of(tree) == world.expected()
-  expect load_at_random(world, edit rng) == tree
+  expect load_at_random(world, edit rng).tree == tree
+}
+
+test "an empty cursor and no cursor give the same tree and the same requests" (seed: u64) {
+  var rng = random.new(seed)
+  world = each(Shape.all).random_world(edit rng)
+  var without = copy world, same_rng = copy rng
+  for edit listing in without.listings {
+    if listing.ending is :empty_cursor { listing.ending = :no_cursor }
+  }
+
+  expect load_at_random(world, edit rng) == load_at_random(without, edit same_rng)
 }
 
 // Returns the positions from a node's root down to itself. An outline is in the order of these.
@@ -223,7 +250,7 @@ fn places_down_to(tree: Tree<Int, Int>, at: Size) -> List<Size> {
 test "a random tree reads the same depth first, upward and as an outline" (seed: u64) {
   var rng = random.new(seed)
   world = each(Shape.all).random_world(edit rng)
-  tree = load_at_random(world, edit rng)
+  tree = load_at_random(world, edit rng).tree
   rows = world.expected()
   order = List.filled_by(rows.size, at => at).sorted_by(at => places_down_to(tree, at))
   expect tree.depth_first().map(node => copy node) == order.map(at => copy tree.nodes[at])
