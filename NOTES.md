@@ -5,7 +5,6 @@
 - **Who gets the last of the node budget, among nodes of one depth?** They're taken from left to right, so earlier parents get all of their children before later ones get any.
 - **What if the roots alone are over the node budget?** The load is refused, since a root that was left out would have no branch to say so.
 - **What if the source marks a key `is_leaf` in one place, and not in another?** Each place is believed. The marked one is a leaf, even if the other's request fails.
-- **Should an empty cursor end the pages?** It's a cursor like any other, and only none ends them. But many APIs end with `""`, and a caller who passes that on has the first page fetched and shown again, under `:repeated_cursor`.
 - **Should a page that repeats a cursor be shown?** It is, since its children may be new. But the first page is asked for with no cursor, so a loop back to it shows its children twice, and they take up the node budget.
 - **Should there be a budget for pages?** There's none. If a source sends empty ones with new cursors forever, it's for the caller to report a failure.
 
@@ -17,6 +16,7 @@
 5. I'm never asked for the same page of the same key twice.
 6. A loop in the source ends its branch, and never keeps me fetching.
 7. Once I've answered all that I was asked, every unfinished branch says why it stopped.
+8. An empty cursor and no cursor give me the same tree and the same requests.
 
 ## Other rules
 - If several statuses fit a new node, `is_leaf` comes first, then a cycle, then the depth limit, and then the node limit.

@@ -44,7 +44,7 @@ demo/main.stet is a longer example, with pages and both limits.
 | `tree()` | Returns the tree so far. |
 
 - **Answer every request.** If your query returns no rows for a parent, reply `:page([], none)`. A request is only handed out once, and the tree waits for it.
-- **End the pages with none.** If your API ends them with an empty cursor, pass none in its place, or it will be asked for as another page.
+- **End the pages with none or an empty cursor.** They mean the same, so the empty cursor is never asked for, and a reply for it is accepted and never used. Any other text, even a space, is a cursor.
 - **Retry before you report a failure,** since a failure is final. The pages before it stay in the tree.
 - **Set `is_leaf` on an Item** if the source says that it has no children, and they won't be asked for.
 
@@ -83,6 +83,7 @@ A million nodes take about a second or less, however deep the tree is. The loade
 **The requests**
 - No request is handed out twice, or after its reply has come. A batch has from one to `max_size` requests.
 - Each request is for the first missing page of a node that's `:loading`. So nothing is fetched for a cycle, or past a last page, a failure or a repeated cursor.
+- The empty cursor is never asked for. A page that gives it is kept as a last page, and all that's said here of pages goes by that.
 - A load never stalls. If every request has been answered and `next_batch` returns none, it's done.
 - `next_batch` and `receive` never loop forever.
 

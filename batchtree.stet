@@ -10,12 +10,12 @@ part proofs/children, proofs/leaves, proofs/order, proofs/reasons, proofs/reques
 import ./parts/growth { Growth, children_before, shows }
 import ./parts/paging {
   all_items, goes_on, is_all_so_far, is_ended, is_listing, is_looped, is_once_round, item_count,
-  items_of, listing_is_bounded, listing_is_prefix, listings_agree,
+  items_of, listing_is_bounded, listing_is_prefix, listings_agree, has_no_empty_cursor,
 }
 import ./parts/planner {
   Planner, fits_after_growth, fits_after_reply, idle_has_asked, unanswered_is_wanted,
 }
-import ./parts/source
+import ./parts/source { without_empty_cursor }
 import ./parts/tree
 
 pub type Item<K: Key + Copy + Owned, V: Copy + Owned> = source.Item<K, V>
@@ -54,6 +54,9 @@ pub type Loader<K: Key + Copy + Owned, V: Copy + Owned> {
   // The tree comes from the roots and the replies alone, and has gone as far as they allow.
   claim is_history(@history, @roots, @replies, @growth)
   claim if @growth.needs() is some(needed) { not @replies.has(needed) }
+
+  // No page leads to the empty cursor, so a reply that's given for it is never used.
+  claim has_no_empty_cursor(@replies)
 
   // Each node has taken its own key's pages, in their order.
   claim is_from_source(@growth, @replies)
@@ -129,11 +132,14 @@ pub fn Loader.next_batch(edit self, max_size: BatchSize) -> List<Request<K>>? {
   while batch.size < max_size and @planner.next(@growth, @replies) is some(request) {
     invariant @planner.is_sound(@growth, @replies)
     invariant @planner.asked == old @planner.asked + batch
+    invariant every asked in batch { not @replies.has(asked) and @growth.needs() is not none }
 
     batch.push(request)
   }
 
-  prove every request in batch { @planner.is_wanted(request, @growth, @replies) } by {
+  prove every request in batch {
+    @planner.is_wanted(request, @growth, @replies) and request.cursor != ""
+  } by {
     unanswered_is_wanted(@planner, @growth, @replies, request)
   }
 
@@ -145,13 +151,16 @@ pub fn Loader.next_batch(edit self, max_size: BatchSize) -> List<Request<K>>? {
 }
 
 // Takes the reply to a request, and grows the tree as far as it can. A reply may come before it's
-// asked for, as from a cache, or after the load is done.
+// asked for, as from a cache, or after the load is done. A page whose next cursor is empty is the
+// last, just as if it had none.
 pub fn Loader.receive(edit self, request: Request<K>, take reply: Reply<K, V>)
     fails AlreadyAnswered {
   claim terminates
   claim fails == (old @replies).has(request)
   claim if fails {
     identical(self, old self)
+  } else if old reply is :page(children, next) and next == "" {
+    @replies.get(request) is some(:page(kept, none)) and identical(kept, children)
   } else {
     identical(@replies.get(request), some(old reply))
   }
@@ -161,7 +170,7 @@ pub fn Loader.receive(edit self, request: Request<K>, take reply: Reply<K, V>)
   }
 
   if @replies.has(request) { fail AlreadyAnswered {} }
-  @replies[request] = reply
+  @replies[request] = without_empty_cursor(reply)
   prove @planner.is_caught_up_except(request, @replies)
   @planner.note_reply(request, @replies)
   proof fits_after_reply(old @planner, @planner, request.parent, @growth)

@@ -49,6 +49,14 @@ pub spec fn goes_on<K: Key + Copy + Owned, V: Copy + Owned>(pages: [Reply<K, V>]
   pages.size == 0 or (cursor_after(pages) is not none and not is_looped(pages))
 }
 
+pub spec fn has_no_empty_cursor<K: Key + Copy + Owned, V: Copy + Owned>(
+  replies: Map<Request<K>, Reply<K, V>>,
+) -> Bool {
+  every request: Request<K> {
+    if replies.get(request) is some(reply) { next_of(reply) != "" }
+  }
+}
+
 // These are a key's first pages: each is the reply at the cursor that the one before it gave.
 pub spec fn is_listing<K: Key + Copy + Owned, V: Copy + Owned>(
   pages: [Reply<K, V>],
@@ -112,6 +120,21 @@ pub proof fn listings_agree<K: Key + Copy + Owned, V: Copy + Owned>(
   claim if count > 0 { identical(a[count - 1], b[count - 1]) }
 
   if count > 0 { listings_agree(a, b, key, replies, count - 1) }
+}
+
+pub proof fn next_cursor_is_not_empty<K: Key + Copy + Owned, V: Copy + Owned>(
+  pages: [Reply<K, V>],
+  key: K,
+  replies: Map<Request<K>, Reply<K, V>>,
+) {
+  require is_listing(pages, key, replies) and has_no_empty_cursor(replies)
+
+  claim cursor_after(pages) != ""
+
+  if pages.last() is some(last) {
+    request = Request { parent: key, cursor: cursor_after(pages[..pages.size - 1]) }
+    prove identical(replies.get(request), some(last))
+  }
 }
 
 // What follows from adding the next page to a listing.

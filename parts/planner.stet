@@ -6,8 +6,8 @@ part forecast_rules, planner_rules, progress_rules
 
 import ./growth { Growth, children_before }
 import ./paging {
-  cursor_after, gives_cursor, goes_on, is_all_so_far, is_listing, is_once_round, item_count,
-  listing_is_prefix, next_of, one_more_page,
+  cursor_after, gives_cursor, goes_on, has_no_empty_cursor, next_cursor_is_not_empty, is_all_so_far,
+  is_listing, is_once_round, item_count, listing_is_prefix, next_of, one_more_page,
 }
 import ./source { Reply, Request }
 import ./tree { Node }

@@ -84,12 +84,17 @@ pub proof fn unanswered_is_wanted<K: Key + Copy + Owned, V: Copy + Owned>(
   require growth.needs() is not none and planner.asked.has(request) and not replies.has(request)
 
   claim planner.is_wanted(request, growth, replies)
+  claim if has_no_empty_cursor(replies) { request.cursor != "" }
 
   prove planner.times_planned(request) > 0
 
   at = planner.listings[request.parent].first_place
   if at <= growth.current {
     has_the_same_pages(planner, growth, replies, at, request.parent)
+  }
+
+  if has_no_empty_cursor(replies) {
+    next_cursor_is_not_empty(planner.listings[request.parent].pages, request.parent, replies)
   }
 }
 

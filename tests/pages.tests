@@ -23,9 +23,9 @@ test "pages that arrive early are put in their order" {
 
 test "an empty page only makes a leaf if it's the last" {
   var loader = start("a")
-  answer(edit loader, "a", "", next: "")
-  expect statuses(loader) == [:loading] and ask(edit loader) == "a@"
-  answer(edit loader, "a@", "")
+  answer(edit loader, "a", "", next: "2")
+  expect statuses(loader) == [:loading] and ask(edit loader) == "a@2"
+  answer(edit loader, "a@2", "")
   expect statuses(loader) == [:leaf]
 }
 
