@@ -9,8 +9,8 @@ part proofs/children, proofs/leaves, proofs/order, proofs/reasons, proofs/reques
 
 import ./parts/growth { Growth, children_before, shows }
 import ./parts/paging {
-  all_items, goes_on, is_all_so_far, is_ended, is_listing, is_looped, is_once_round, item_count,
-  items_of, listing_is_bounded, listing_is_prefix, listings_agree, has_no_empty_cursor,
+  all_items, goes_on, has_no_empty_cursor, is_all_so_far, is_ended, is_listing, is_looped,
+  is_once_round, item_count, items_of, listing_is_bounded, listing_is_prefix, listings_agree,
 }
 import ./parts/planner {
   Planner, fits_after_growth, fits_after_reply, idle_has_asked, unanswered_is_wanted,

@@ -33,7 +33,7 @@ spec fn worth<K: Key + Copy + Owned, V: Copy + Owned>(
   listings: Map<K, Listing<K, V>>,
 ) -> Int {
   match share {
-    :listed(key) => listings.get(key)?.child_count else 0
+    :listed(key) => listings.get(key)?.pager.child_count else 0
     :fixed(count) => count
   }
 }

@@ -5,21 +5,19 @@
 part forecast_rules, planner_rules, progress_rules
 
 import ./growth { Growth, children_before }
+import ./pager { Pager }
 import ./paging {
-  cursor_after, gives_cursor, goes_on, has_no_empty_cursor, next_cursor_is_not_empty, is_all_so_far,
-  is_listing, is_once_round, item_count, listing_is_prefix, next_of, one_more_page,
+  cursor_after, goes_on, has_no_empty_cursor, is_all_so_far, listing_is_prefix,
+  next_cursor_is_not_empty,
 }
 import ./source { Reply, Request }
 import ./tree { Node }
 
-// How far one key's pages have been followed.
+// One key's pages, and the nodes that use them.
 type Listing<K: Key + Copy + Owned, V: Copy + Owned> {
   first_place: Size,      // The position of the first node that needs these pages.
   place_count: Size = 0,  // How many nodes before the horizon use them.
-  child_count: Size = 0,  // How many children they have given so far.
-  missing: Request<K>?,   // The first page with no reply, or none if the pages have ended.
-  cursors: Set<Text> = Set(),
-  pages: ProofOnly<List<Reply<K, V>>> = proof_only([]),
+  pager: Pager<K, V>,
 }
 
 // A request that hasn't been handed out yet. The lower its place, the sooner the tree needs it.
@@ -118,7 +116,7 @@ fn Planner.advance(edit self, node: Node<K, V>, replies: Map<Request<K>, Reply<K
 
   if node.status is :loading {
     if not @listings.has(node.key) {
-      @listings[node.key] = Listing { first_place: @horizon, missing: Request { parent: node.key } }
+      @listings[node.key] = Listing { first_place: @horizon, pager: Pager.new(node.key) }
       prove if (old self).is_caught_up(replies) { @may_be_behind_on(node.key, replies) }
       @follow(node.key, replies)
       proof if (old self).is_counted() { stays_counted(old self, self, node.key) }
@@ -127,7 +125,7 @@ fn Planner.advance(edit self, node: Node<K, V>, replies: Map<Request<K>, Reply<K
     prove if (old self).is_caught_up(replies) { @is_caught_up(replies) }
     edit listing = @listings[node.key]
     listing.place_count += 1
-    @forecast += listing.child_count
+    @forecast += listing.pager.child_count
   } else {
     @forecast += node.child_count
   }
@@ -147,7 +145,7 @@ fn Planner.retreat(edit self, node: Node<K, V>) {
   if node.status is :loading {
     edit listing = @listings[node.key]
     listing.place_count -= 1
-    @forecast -= listing.child_count
+    @forecast -= listing.pager.child_count
   }
 
   @horizon -= 1
@@ -162,7 +160,7 @@ pub fn Planner.note_reply(edit self, request: Request<K>, replies: Map<Request<K
   claim if (old self).is_within_horizon() { @is_within_horizon() }
 
   listing = @listings.get(request.parent) else return
-  if listing.missing == request { @follow(request.parent, replies) }
+  if listing.pager.missing == request { @follow(request.parent, replies) }
 }
 
 // Follows a key's pages as far as they have arrived, and queues the one after them.
@@ -176,31 +174,9 @@ fn Planner.follow(edit self, key: K, replies: Map<Request<K>, Reply<K, V>>) {
   claim @has_followed(old self, key)
 
   edit listing = @listings[key]
-  while listing.missing.take() is some(request) {
-    decreases (unfollowed(replies.values(), listing.cursors), Int(listing.missing is not none))
-    invariant @has_followed(old self, key)
-    invariant if (old self).may_be_behind_on(key, replies) { @may_be_behind_on(key, replies) }
-    invariant if (old self).may_follow(key, replies) { @may_follow(key, replies) }
-
-    reply = replies.get(request) else {
-      @due.push(Due { place: listing.first_place, request }, is_sooner)
-      listing.missing = request
-      return
-    }
-
-    proof if (old self).may_be_behind_on(key, replies) {
-      one_more_page(listing.pages, reply, key, replies)
-    }
-
-    listing.pages = proof_only(listing.pages + [reply])
-    :page(children, next) = reply else return
-    listing.child_count += children.size
-    @forecast += children.size * listing.place_count
-    spec followed = listing.cursors
-    if next is some(cursor) and listing.cursors.add(cursor) {
-      proof one_fewer_unfollowed(replies.values(), followed, listing.cursors, cursor)
-      listing.missing = Request { parent: key, cursor }
-    }
+  @forecast += listing.pager.follow(key, replies).size * listing.place_count
+  if listing.pager.missing is some(request) {
+    @due.push(Due { place: listing.first_place, request }, is_sooner)
   }
 }
 

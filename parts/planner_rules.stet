@@ -28,7 +28,7 @@ spec fn Planner.times_planned(self, request: Request<K>) -> Int {
 }
 
 spec fn Planner.missing_page(self, key: K) -> Request<K>? {
-  if @listings.get(key) is some(listing) { listing.missing } else { none }
+  if @listings.get(key) is some(listing) { listing.pager.missing } else { none }
 }
 
 // Each key has been followed as far as its pages have arrived, and the next one isn't forgotten.
@@ -53,7 +53,7 @@ spec fn Planner.may_be_behind_on(self, key: K, replies: Map<Request<K>, Reply<K,
 
 // A missing page has no reply. It has been queued or handed out, unless its key has been given up.
 spec fn Planner.is_waiting_on(self, key: K, replies: Map<Request<K>, Reply<K, V>>) -> Bool {
-  if @listings.get(key) is some(listing) and listing.missing is some(request) {
+  if @listings.get(key) is some(listing) and listing.pager.missing is some(request) {
     not replies.has(request)
       and (@times_planned(request) > 0 or (@has_retreated and listing.first_place >= @horizon))
   }
@@ -61,23 +61,10 @@ spec fn Planner.is_waiting_on(self, key: K, replies: Map<Request<K>, Reply<K, V>
 
 spec fn Planner.has_true_listings(self, replies: Map<Request<K>, Reply<K, V>>) -> Bool {
   (every key: K {
-    if @listings.get(key) is some(listing) { listing.is_true(key, replies) }
+    if @listings.get(key) is some(listing) { listing.pager.is_true(key, replies) }
   })
     and every due in @due.items() {
       @listings.get(due.request.parent) is some(listing) and listing.first_place == due.place
-    }
-}
-
-// Its fields sum up the pages that it has followed.
-spec fn Listing.is_true(self, key: K, replies: Map<Request<K>, Reply<K, V>>) -> Bool {
-  is_listing(@pages, key, replies)
-    and is_once_round(@pages)
-    and @child_count == item_count(@pages)
-    and (every cursor: Text { @cursors.has(cursor) == gives_cursor(@pages, cursor) })
-    and if goes_on(@pages) {
-      @missing == Request { parent: key, cursor: cursor_after(@pages) }
-    } else {
-      @missing is none
     }
 }
 
@@ -85,32 +72,5 @@ spec fn Listing.is_true(self, key: K, replies: Map<Request<K>, Reply<K, V>>) -> 
 pub spec fn Planner.is_within_horizon(self) -> Bool {
   @has_retreated or every key: K {
     if @listings.get(key) is some(listing) { listing.first_place < @horizon }
-  }
-}
-
-// How many of these replies give a cursor that isn't in the set.
-spec fn unfollowed<K: Key + Copy + Owned, V: Copy + Owned>(
-  replies: [Reply<K, V>],
-  cursors: Set<Text>,
-) -> Int {
-  replies.count(reply => next_of(reply) is some(cursor) and not cursors.has(cursor))
-}
-
-proof fn one_fewer_unfollowed<K: Key + Copy + Owned, V: Copy + Owned>(
-  replies: [Reply<K, V>],
-  before: Set<Text>,
-  after: Set<Text>,
-  cursor: Text,
-) {
-  require not before.has(cursor)
-  require every other: Text { after.has(other) == (other == cursor or before.has(other)) }
-
-  claim unfollowed(replies, after) <= unfollowed(replies, before)
-  claim if gives_cursor(replies, cursor) {
-    unfollowed(replies, after) < unfollowed(replies, before)
-  }
-
-  if replies.size > 0 {
-    one_fewer_unfollowed(replies[..replies.size - 1], before, after, cursor)
   }
 }

@@ -69,9 +69,9 @@ pub spec fn Planner.is_wanted(
     and growth.tree.nodes.get(listing.first_place) is some(node)
     and node.key == request.parent
     and node.status is :loading
-    and is_all_so_far(listing.pages, request.parent, replies)
-    and goes_on(listing.pages)
-    and request.cursor == cursor_after(listing.pages)
+    and is_all_so_far(listing.pager.pages, request.parent, replies)
+    and goes_on(listing.pager.pages)
+    and request.cursor == cursor_after(listing.pager.pages)
 }
 
 pub proof fn unanswered_is_wanted<K: Key + Copy + Owned, V: Copy + Owned>(
@@ -94,7 +94,7 @@ pub proof fn unanswered_is_wanted<K: Key + Copy + Owned, V: Copy + Owned>(
   }
 
   if has_no_empty_cursor(replies) {
-    next_cursor_is_not_empty(planner.listings[request.parent].pages, request.parent, replies)
+    next_cursor_is_not_empty(planner.listings[request.parent].pager.pages, request.parent, replies)
   }
 }
 
@@ -145,9 +145,10 @@ proof fn has_the_same_pages<K: Key + Copy + Owned, V: Copy + Owned>(
   require planner.is_sound(growth, replies) and growth.is_up_to_date(replies)
   require at <= growth.current < growth.tree.nodes.size and planner.shares.get(at) == :listed(key)
 
-  claim planner.listings.get(key) is some(listing) and identical(listing.pages, growth.taken[at])
+  claim planner.listings.get(key) is some(listing)
+    and identical(listing.pager.pages, growth.taken[at])
 
-  pages = planner.listings[key].pages
+  pages = planner.listings[key].pager.pages
   listing_is_prefix(pages, growth.taken[at], key, replies)
   listing_is_prefix(growth.taken[at], pages, key, replies)
 }
