@@ -147,8 +147,24 @@ fn rows_of(tree: Tree<Int, Int>) -> List<Row> {
   rows
 }
 
-// Returns the requests worth making: each unfinished node's first missing page, from left to right,
-// until the replies so far would fill the tree.
+// What a key's pages have given, from the first one on with no gap, and the page after those.
+type Arrived { children: List<Item<Int, Int>> = [], missing: Request<Int>? = none }
+
+fn World.arrived(self, key: Int, answered: Set<Request<Int>>) -> Arrived {
+  var arrived = Arrived {}, request = Request { parent: key }, visited = Set<Request<Int>>()
+  while answered.has(request) and visited.add(request) {
+    :page(children, next) = @reply(request) else break
+    arrived.children.extend(children)
+    if next is none or next == "" { break }
+    request.cursor = next
+  }
+
+  if not answered.has(request) { arrived.missing = request }
+  arrived
+}
+
+// Returns the requests worth making for the tree's own nodes: each unfinished one's first missing
+// page, from left to right, until the replies so far would fill the tree.
 fn useful_requests(
   world: World,
   tree: Tree<Int, Int>,
@@ -156,19 +172,52 @@ fn useful_requests(
 ) -> List<Request<Int>> {
   var useful = List<Request<Int>>(), size = tree.nodes.size
   for node in tree.nodes.filter(node => node.status is :loading) {
-    size -= node.child_count
-    var request = Request { parent: node.key }, visited = Set<Request<Int>>()
-    while answered.has(request) and visited.add(request) {
-      :page(children, next) = world.reply(request) else break
-      size += children.size
-      if next is none or next == "" { break }
-      request.cursor = next
+    arrived = world.arrived(node.key, answered)
+    size += arrived.children.size - node.child_count
+    if size < world.budget.max_nodes and arrived.missing is some(request) {
+      useful.push_unique(request)
     }
-
-    if size < world.budget.max_nodes and not answered.has(request) { useful.push_unique(request) }
   }
 
   useful
+}
+
+// Returns the first missing page of every known place, with the depth of its key's shallowest.
+// Returns nothing if the known places would fill the budget.
+fn World.known_requests(self, answered: Set<Request<Int>>) -> Map<Request<Int>, Size> {
+  var depths = Map<Request<Int>, Size>(), known = @roots.map(root => @row([], root))
+  for at in 0..@budget.max_nodes {
+    row = copy (known.get(at) else return depths)
+    if row.status is not :loading { continue }
+    arrived = @arrived(row.path[row.path.size - 1], answered)
+    for child in arrived.children { known.push(@row(row.path, child)) }
+    if known.size >= @budget.max_nodes { break }
+    if arrived.missing is some(request) { _ = depths.get_or_insert(request, row.path.size - 1) }
+  }
+
+  Map()
+}
+
+// Takes a batch, and checks that it has all that it should, and nothing else. The tree's own
+// requests come first, in their order. The rest may be in any order within one depth.
+fn World.checked_batch(
+  self,
+  edit loader: Loader<Int, Int>,
+  max_size: Size,
+  asked: Set<Request<Int>>,
+  answered: Set<Request<Int>>,
+) -> List<Request<Int>> {
+  useful = useful_requests(self, loader.tree(), answered).filter(each => not asked.has(each))
+  var early = @known_requests(answered)
+  early.retain((request, _) => not asked.has(request) and not useful.has(request))
+
+  batch = loader.next_batch(max_size) else []
+  expect batch.first_items(useful.size) == useful.first_items(max_size)
+  expect batch.size == min(max_size, useful.size + early.size) and Set.of(batch).size == batch.size
+  rest = batch[min(useful.size, batch.size)..]
+  expect rest.map(request => early.get(request) else -1)
+    == early.values().sorted().first_items(rest.size)
+  batch
 }
 
 fn World.random_request(self, edit rng: random.Rng) -> Request<Int> {
@@ -196,13 +245,12 @@ fn load_at_random(world: World, edit rng: random.Rng) -> Load {
     if answered.add(request) { loader.receive(request, world.reply(request)) }
   }
 
+  // Some leave their oldest requests waiting, so that other branches get far ahead of the tree.
+  is_newest_first = rng.below(3) == 0
   loop {
     in_flight = asked.difference(answered).keys()
-    if in_flight.is_empty() or rng.below(3) == 0 {
-      max_size = 1 + rng.below(5)
-      useful = useful_requests(world, loader.tree(), answered).filter(each => not asked.has(each))
-      batch = loader.next_batch(max_size) else []
-      expect batch == useful.first_items(max_size)
+    if in_flight.is_empty() or rng.below(3) < 1 + Int(is_newest_first) {
+      batch = world.checked_batch(edit loader, 1 + rng.below(5), asked, answered)
       if batch.is_empty() and in_flight.is_empty() { break }
       asked.extend(batch)
       continue
@@ -210,6 +258,8 @@ fn load_at_random(world: World, edit rng: random.Rng) -> Load {
 
     request = if rng.below(5) == 0 {
       world.random_request(edit rng)
+    } else if is_newest_first {
+      in_flight[in_flight.size - 1]
     } else {
       in_flight[rng.below(in_flight.size)]
     }
@@ -221,7 +271,9 @@ fn load_at_random(world: World, edit rng: random.Rng) -> Load {
   Load { tree: loader.tree(), requests: asked.keys() }
 }
 
-test "every order of replies gives the model's tree, from just the useful requests" (seed: u64) {
+test "every order of replies gives the model's tree, from just the requests that are due" (
+  seed: u64,
+) {
   var rng = random.new(seed)
   world = each(Shape.all).random_world(edit rng)
   tree = load_at_random(world, edit rng).tree
