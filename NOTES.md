@@ -4,9 +4,6 @@
 - **Does a key with two parents appear twice?** The spec only says that it's fetched once. It's shown in full in both places, and each place counts against the node budget.
 - **Who gets the last of the node budget, among nodes of one depth?** They're taken from left to right, so earlier parents get all of their children before later ones get any.
 - **What if the roots alone are over the node budget?** The load is refused, since a root that was left out would have no branch to say so.
-- **What if the source marks a key `is_leaf` in one place, and not in another?** Each place is believed. The marked one is a leaf, even if the other's request fails.
-- **Should a page that repeats a cursor be shown?** It is, since its children may be new. But the first page is asked for with no cursor, so a loop back to it shows its children twice, and they take up the node budget.
-- **Should there be a budget for pages?** There's none. If a source sends empty ones with new cursors forever, it's for the caller to report a failure.
 
 ## Rules that must always hold
 1. The same replies give me the same tree, whatever order they arrive in.
@@ -17,8 +14,13 @@
 6. A loop in the source ends its branch, and never keeps me fetching.
 7. Once I've answered all that I was asked, every unfinished branch says why it stopped.
 8. An empty cursor and no cursor give me the same tree and the same requests.
+9. While the budget has room for all that's known, I never wait on one branch to be asked about another.
+10. What was asked for early never changes the tree.
 
 ## Other rules
+- Each place's `is_leaf` mark is believed. A marked place is a leaf, even if its key's request fails at another.
+- A known place counts toward the point where asking ahead stops, even if it's a marked leaf, a cycle or at the depth limit, since it would take room in the tree.
+- A key that's only known ahead of the tree is asked about at the depth of its shallowest place.
 - If several statuses fit a new node, `is_leaf` comes first, then a cycle, then the depth limit, and then the node limit.
 - A full tree opens no more pages. So a node that it hadn't reached is `:node_limit`, even if a reply had said that it was empty or had failed.
 - A child that one parent lists twice is shown twice, since the two may have different values.

@@ -15,6 +15,7 @@ import ./parts/paging {
 import ./parts/planner {
   Planner, fits_after_growth, fits_after_reply, idle_has_asked, unanswered_is_wanted,
 }
+import ./parts/scout { Scout }
 import ./parts/source { without_empty_cursor }
 import ./parts/tree
 
@@ -41,6 +42,9 @@ AlreadyAnswered is Shown {
 pub type Loader<K: Key + Copy + Owned, V: Copy + Owned> {
   growth: Growth<K, V>,
   planner: Planner<K, V>,
+  scout: Scout<K, V>,
+  // The planner and the scout may both offer a request, and this keeps it from going out twice.
+  in_flight: Set<Request<K>>,
   // Replies wait here for their turn, and stay in case their key comes up again.
   replies: Map<Request<K>, Reply<K, V>>,
   roots: ProofOnly<List<Item<K, V>>>,
@@ -100,6 +104,8 @@ pub fn Loader.new(roots: [Item<K, V>], budget: Budget) -> Loader<K, V> fails Too
   Loader {
     growth: first,
     planner: Planner.new(roots.size),
+    scout: Scout.new(roots, budget),
+    in_flight: Set(),
     replies: Map(),
     roots: proof_only(roots),
     history: proof_only([first]),
@@ -108,6 +114,9 @@ pub fn Loader.new(roots: [Item<K, V>], budget: Budget) -> Loader<K, V> fails Too
 
 // Returns requests to fetch together, shallowest first. Each is only handed out once, so several
 // batches can be in flight. Returns none if the load is done, or is waiting for replies.
+//
+// While the budget has room for every place that the replies have named, this asks about those that
+// aren't in the tree yet too. A slow, shallower reply may then take their room.
 pub fn Loader.next_batch(edit self, max_size: BatchSize) -> List<Request<K>>? {
   claim terminates
   claim identical(@replies, old @replies) and identical(@growth, old @growth)
@@ -127,6 +136,8 @@ pub fn Loader.next_batch(edit self, max_size: BatchSize) -> List<Request<K>>? {
     any request in @planner.asked { not @replies.has(request) }
   }
 
+  if @is_done() { return none }
+
   proof is_up_to_date(self)
   var batch = List<Request<K>>()
   while batch.size < max_size and @planner.next(@growth, @replies) is some(request) {
@@ -134,7 +145,12 @@ pub fn Loader.next_batch(edit self, max_size: BatchSize) -> List<Request<K>>? {
     invariant @planner.asked == old @planner.asked + batch
     invariant every asked in batch { not @replies.has(asked) and @growth.needs() is not none }
 
-    batch.push(request)
+    if @in_flight.add(request) { batch.push(request) }
+  }
+
+  // The tree's own nodes are no deeper than any place that isn't in it yet.
+  while batch.size < max_size and @scout.next(@replies) is some(request) {
+    if @in_flight.add(request) { batch.push(request) }
   }
 
   prove every request in batch {
@@ -171,6 +187,8 @@ pub fn Loader.receive(edit self, request: Request<K>, take reply: Reply<K, V>)
 
   if @replies.has(request) { fail AlreadyAnswered {} }
   @replies[request] = without_empty_cursor(reply)
+  _ = @in_flight.swap_remove(request)
+  @scout.note_reply(request, @replies)
   prove @planner.is_caught_up_except(request, @replies)
   @planner.note_reply(request, @replies)
   proof fits_after_reply(old @planner, @planner, request.parent, @growth)

@@ -1,4 +1,5 @@
-// Decides what to ask for next. It affects how much is fetched, and never what the tree holds.
+// Decides what to ask next for the nodes that are in the tree. It affects how much is fetched, and
+// never what the tree holds.
 //
 // Replies that are waiting for their turn have a hold on the node budget. The planner counts them,
 // and doesn't ask for a page that it can already tell would find the tree full.

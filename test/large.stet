@@ -53,24 +53,25 @@ fn main() {
   })
 
   // Each of 1,000 parents has pages without end. Following them all would take ten million
-  // requests.
-  load("endless pages", 100, 100_000, request => if request.parent == 0 {
+  // requests. The 100,000 children on their first pages are known in time to be asked about too.
+  load("endless pages", 100, 200_000, request => if request.parent == 0 {
     page(1, 1000)
   } else {
     number = page_number(request)
-    page((request.parent * million + number) * 100, 100, "{number + 1}")
+    page((min(request.parent, 1001) * million + number) * 100, 100, "{number + 1}")
   })
 
   // The first child's last page leads back to its middle one, and the second child fills the tree.
   half = million / 2
-  load("a long loop of pages", 100, half + 2, request => match request.parent {
+  load("a long loop of pages", 100, million - 1, request => match request.parent {
     0 => page(1, 2)
     1 => {
       number = page_number(request) + 1
       next = if number < half { number } else { half / 2 }
       :page([Item { key: 3, value: 0, is_leaf: true }], "{next}")
     }
-    else => page(3, half - 3)
+    2 => page(3, half - 3)
+    else => :page([], none)
   })
 
   // Each level has two keys, and both are children of both keys above them.

@@ -46,7 +46,7 @@ test "a reply that came before its request isn't asked for" {
   var loader = start("a")
   answer(edit loader, "c", "d")
   answer(edit loader, "a", "b c")
-  expect ask(edit loader) == "b"
+  expect ask(edit loader) == "b d"
   answer(edit loader, "b", "")
   expect keys(loader) == "a b c d"
 }

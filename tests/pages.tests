@@ -5,7 +5,7 @@ test "the next pages of several parents are fetched together" {
   expect ask(edit loader) == "a b"
   answer(edit loader, "b", "e", next: "2")
   answer(edit loader, "a", "c", next: "2")
-  expect ask(edit loader) == "a@2 b@2 c"
+  expect ask(edit loader) == "a@2 b@2 c e"
   answer(edit loader, "b@2", "f")
   answer(edit loader, "a@2", "d")
   expect keys(loader) == "a b c d e f" and statuses(loader)[..2] == [:complete, :complete]
@@ -74,7 +74,7 @@ test "pages that go round in a circle are stopped" {
   answer(edit loader, "a", "b", next: "x")
   answer(edit loader, "a@x", "", next: "y")
   answer(edit loader, "a@y", "c", next: each("x", "y"))
-  expect ask(edit loader) == ""
+  expect ask(edit loader) == "b c"
   answer(edit loader, "z", "")
   expect keys(loader) == "z a b c" and statuses(loader)[1] == :repeated_cursor
 }
