@@ -1,6 +1,7 @@
 // Loads random sources that are very deep and full of repeated keys. A node should take about as
-// long as it does in a plain chain, however deep it is and wherever its key was seen before.
-import batchtree { Budget, Item, Loader, Tree }
+// long as it does in a plain chain, however deep it is, wherever its key was seen before, and
+// whatever order the replies come in.
+import batchtree { Budget, Item, Loader, Request, Tree }
 import random
 
 const node_count = 300_000
@@ -9,6 +10,7 @@ const allowed_slowdown = 30  // Work that grows with a node's depth is hundreds 
 
 data TooSlow { seed: Int, nodes: Size, limit: Duration }
 data NotDeep { seed: Int, depth: Size }
+data OrderMatters { seed: Int }
 data WrongCycle { seed: Int, key: Int, depth: Size }
 
 // A history, in which each key from 0 up leads to the next. The roots start at different points of
@@ -43,14 +45,19 @@ fn Source.children_of(self, key: Int) -> List<Int> {
 
 fn items(keys: [Int]) -> List<Item<Int, Int>> { keys.map(key => Item { key, value: 0 }) }
 
+// Which of the requests in flight is answered next. The last leaves whole branches waiting.
+type Order = oldest | either | newest
+
 // Returns the tree as far as it got in that time.
-fn Source.load(self, limit: Duration) -> Tree<Int, Int> {
+fn Source.load(self, limit: Duration, order: Order, edit rng: random.Rng) -> Tree<Int, Int> {
   started = Clock.monotonic()
   var loader = Loader.new(items(@roots), Budget { max_nodes: node_count })
-  while Clock.monotonic() - started < limit and loader.next_batch(100) is some(batch) {
-    for request in batch {
-      loader.receive(request, :page(items(@children_of(request.parent)), none))
-    }
+  var in_flight = Deque<Request<Int>>()
+  while Clock.monotonic() - started < limit and not loader.is_done() {
+    for request in loader.next_batch(100) else [] { in_flight.push_back(request) }
+    is_oldest = order is :oldest or (order is :either and rng.below(2) == 0)
+    request = (if is_oldest { in_flight.pop_front() } else { in_flight.pop_back() }) else break
+    loader.receive(request, :page(items(@children_of(request.parent)), none))
   }
 
   loader.tree()
@@ -72,15 +79,22 @@ fn check_cycles(seed: Int, tree: Tree<Int, Int>) {
 fn main() {
   chain = Source.chain()
   started = Clock.monotonic()
-  _ = chain.load(1h)
+  var unused = random.new(0)
+  _ = chain.load(1h, :oldest, edit unused)
   limit = (Clock.monotonic() - started) * allowed_slowdown
 
   for seed in 0..source_count {
     var rng = random.new(u64(seed))
-    tree = Source.random(edit rng).load(limit)
+    source = Source.random(edit rng)
+    tree = source.load(limit, :oldest, edit rng)
     if tree.nodes.size < node_count { fail TooSlow { seed, nodes: tree.nodes.size, limit } }
     depth = tree.nodes[node_count - 1].depth
     if depth < 20_000 { fail NotDeep { seed, depth } }
     check_cycles(seed, tree)
+
+    order: Order = if seed % 2 == 0 { :newest } else { :either }
+    other = source.load(limit, order, edit rng)
+    if other.nodes.size < node_count { fail TooSlow { seed, nodes: other.nodes.size, limit } }
+    if other != tree { fail OrderMatters { seed } }
   }
 }

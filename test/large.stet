@@ -3,7 +3,8 @@
 import batchtree { Budget, Item, Loader, Reply, Request }
 
 const million = 1_000_000
-const time_limit = 60s  // For each shape. They take about a second.
+const time_limit = 60s  // For each shape. They take a few seconds at most.
+const slow = -2
 
 type Answer = Reply<Int, Int>
 data Unexpected { shape: Text, nodes: Size, requests: Size }
@@ -17,17 +18,37 @@ fn page_number(request: Request<Int>) -> Int {
   (request.cursor else "0").to_int() else panic("a cursor is a page's number")
 }
 
-// Grows a tree of a million nodes from the root 0. It takes every batch that's ready, and then
-// answers them backward, so that most replies have to wait.
+// Grows a tree of a million nodes from the root 0. It does that again beside a slow root, so that
+// all that's known has to be asked about before any of it is in the tree.
 fn load(shape: Str, batch_size: Int, max_requests: Size, source: fn(Request<Int>) -> Answer) {
+  load_from([0], shape, batch_size, max_requests, source)
+  load_from([slow, 0], "{shape}, beside a slow root", batch_size, max_requests + 1, source)
+}
+
+// Takes every batch that's ready, and then answers them backward, so that most replies have to
+// wait. The key `slow` has no children, and is only answered once there's nothing else to ask.
+fn load_from(
+  roots: [Int],
+  shape: Str,
+  batch_size: Int,
+  max_requests: Size,
+  source: fn(Request<Int>) -> Answer,
+) {
   started = Clock.monotonic()
-  var loader = Loader.new([Item { key: 0, value: 0 }], Budget { max_nodes: million })
-  var requests = 0, rounds = 0
+  var loader = Loader.new(roots.map(key => Item { key, value: 0 }), Budget { max_nodes: million })
+  var requests = 0, rounds = 0, held = List<Request<Int>>()
   while not loader.is_done() {
     var in_flight = List<Request<Int>>()
     while loader.next_batch(batch_size) is some(batch) { in_flight.append(batch) }
-    if in_flight.is_empty() { break }
-    for request in reverse in_flight { loader.receive(request, source(request)) }
+    if in_flight.is_empty() { loader.receive(held.pop() else break, :page([], none)) }
+    for request in reverse in_flight {
+      if request.parent == slow {
+        held.push(request)
+      } else {
+        loader.receive(request, source(request))
+      }
+    }
+
     requests += in_flight.size
     rounds += 1
     if Clock.monotonic() - started > time_limit {
@@ -78,6 +99,16 @@ fn main() {
   load("diamonds", 100, 40, request => page(request.parent / 2 * 2 + 2, 2))
   load("all linked to all", 100, 30, _ => page(0, 30))
 
+  // One key has half a million places, which all wait through its 10,000 empty pages. Its last page
+  // fills the tree at the first place, so the tree only reads them once.
+  load("many places behind empty pages", 100, 10_002, request => match request.parent {
+    0 => :page(List.filled(half, Item { key: 1, value: 0 }), none)
+    else => {
+      number = page_number(request)
+      if number < 10_000 { page(2, 0, "{number + 1}") } else { page(2, half) }
+    }
+  })
+
   // In the rest, a key comes up again far below where it was first seen, so it could be a cycle.
   load("1,000 levels that link home", 100, 1000, request => {
     next = Item { key: request.parent + 1, value: 0 }
@@ -87,6 +118,10 @@ fn main() {
   load("a long history with one dependency", 100, half + 1, request => match request.parent {
     -1 => :page([], none)
     else => :page([Item { key: request.parent + 1, value: 0 }, Item { key: -1, value: 0 }], none)
+  })
+
+  load("a long history with one slow dependency", 100, half + 1, request => {
+    :page([Item { key: slow, value: 0 }, Item { key: request.parent + 1, value: 0 }], none)
   })
 
   // One branch is 100,000 commits ahead of the other, and they share the rest.
