@@ -15,7 +15,7 @@ import ./parts/paging {
 import ./parts/planner {
   Planner, fits_after_growth, fits_after_reply, idle_has_asked, unanswered_is_wanted,
 }
-import ./parts/scout { Scout }
+import ./parts/scout { Scout, wanted_is_not_empty }
 import ./parts/source { without_empty_cursor }
 import ./parts/tree
 
@@ -49,6 +49,7 @@ pub type Loader<K: Key + Copy + Owned, V: Copy + Owned> {
   replies: Map<Request<K>, Reply<K, V>>,
   roots: ProofOnly<List<Item<K, V>>>,
   history: ProofOnly<List<Growth<K, V>>>,  // Each state that `growth` has been in.
+  asked: ProofOnly<List<Request<K>>>,      // All that `next_batch` has returned.
 }
   claim @growth.is_sound()
   claim every method {
@@ -72,11 +73,17 @@ pub type Loader<K: Key + Copy + Owned, V: Copy + Owned> {
   claim stops_for_cause(@growth)
 
   // No request is handed out twice.
-  claim every request: Request<K> { @planner.asked.count_of(request) <= 1 }
-  claim every method except [next_batch] { @planner.asked == old @planner.asked }
+  claim every request: Request<K> { @asked.count_of(request) <= 1 }
+  claim every method except [next_batch] { @asked == old @asked }
+  claim are_in_flight(@in_flight, @asked, @replies)
+  claim every request in @planner.asked { @asked.has(request) }
 
   // The planner knows each key's first missing page, and how much room its replies will take.
   claim @planner.is_sound(@growth, @replies) and adds_up(@growth)
+
+  // The scout's places are all known from these roots and replies, and none is counted twice.
+  claim @scout.is_sound(@replies)
+  claim @scout.budget == @growth.budget and identical(@scout.roots, @roots)
 
   // The budgets are never exceeded.
   claim @growth.tree.nodes.size <= @growth.budget.max_nodes
@@ -98,17 +105,19 @@ pub fn Loader.new(roots: [Item<K, V>], budget: Budget) -> Loader<K, V> fails Too
     result.growth.budget == budget and identical(result.roots, roots)
   }
 
-  claim if succeeds { result.replies.is_empty() and result.planner.asked.size == 0 }
+  claim if succeeds { result.replies.is_empty() and result.asked.size == 0 }
 
   first = Growth.new(roots, budget)
+  replies = Map<Request<K>, Reply<K, V>>()
   Loader {
     growth: first,
     planner: Planner.new(roots.size),
-    scout: Scout.new(roots, budget),
+    scout: Scout.new(roots, budget, replies),
     in_flight: Set(),
-    replies: Map(),
+    replies,
     roots: proof_only(roots),
     history: proof_only([first]),
+    asked: proof_only([]),
   }
 }
 
@@ -120,20 +129,25 @@ pub fn Loader.new(roots: [Item<K, V>], budget: Budget) -> Loader<K, V> fails Too
 pub fn Loader.next_batch(edit self, max_size: BatchSize) -> List<Request<K>>? {
   claim terminates
   claim identical(@replies, old @replies) and identical(@growth, old @growth)
-  claim @planner.asked == old @planner.asked + (result else [])
+  claim @asked == old @asked + (result else [])
   claim if result is some(requests) {
     1 <= requests.size <= max_size and every request in requests { not @replies.has(request) }
   }
 
-  // Nothing is fetched for a branch that has stopped, or past a loop of pages.
-  claim every request in (result else []) { @planner.is_wanted(request, @growth, @replies) }
+  // Nothing is fetched for a branch that has stopped, past a loop of pages, or once the load is
+  // done.
+  claim every request in (result else []) {
+    @planner.is_wanted(request, @growth, @replies) or @scout.is_wanted(request, @replies)
+  }
+
+  claim if @is_done() { result is none }
 
   // A source would take an empty cursor to mean its first page.
   claim every request in (result else []) { request.cursor != "" }
 
   // A load never stalls. If there's nothing to ask, it's done, or a request is still unanswered.
   claim if result is none and not @is_done() {
-    any request in @planner.asked { not @replies.has(request) }
+    any request in @asked { not @replies.has(request) }
   }
 
   if @is_done() { return none }
@@ -141,15 +155,13 @@ pub fn Loader.next_batch(edit self, max_size: BatchSize) -> List<Request<K>>? {
   proof is_up_to_date(self)
   var batch = List<Request<K>>()
   while batch.size < max_size and @planner.next(@growth, @replies) is some(request) {
+    decreases @planner.work_left(@growth)
     invariant @planner.is_sound(@growth, @replies)
-    invariant @planner.asked == old @planner.asked + batch
-    invariant every asked in batch { not @replies.has(asked) and @growth.needs() is not none }
+    invariant are_in_flight(@in_flight, @asked + batch, @replies)
+    invariant every any_request: Request<K> { (@asked + batch).count_of(any_request) <= 1 }
+    invariant every offered in @planner.asked { (@asked + batch).has(offered) }
+    invariant every added in batch { @planner.asked.has(added) and not @replies.has(added) }
 
-    if @in_flight.add(request) { batch.push(request) }
-  }
-
-  // The tree's own nodes are no deeper than any place that isn't in it yet.
-  while batch.size < max_size and @scout.next(@replies) is some(request) {
     if @in_flight.add(request) { batch.push(request) }
   }
 
@@ -163,6 +175,23 @@ pub fn Loader.next_batch(edit self, max_size: BatchSize) -> List<Request<K>>? {
     idle_has_asked(@planner, @growth, @replies, needed)
   }
 
+  // The tree's own nodes are no deeper than any place that isn't in it yet.
+  while batch.size < max_size and @scout.next(@replies) is some(request) {
+    decreases @scout.work_left()
+    invariant @scout.is_sound(@replies)
+    invariant are_in_flight(@in_flight, @asked + batch, @replies)
+    invariant every any_request: Request<K> { (@asked + batch).count_of(any_request) <= 1 }
+    invariant every offered in @planner.asked { (@asked + batch).has(offered) }
+    invariant every added in batch { not @replies.has(added) and added.cursor != "" }
+    invariant every added in batch {
+      @planner.is_wanted(added, @growth, @replies) or @scout.is_wanted(added, @replies)
+    }
+
+    proof wanted_is_not_empty(@scout, @replies, request)
+    if @in_flight.add(request) { batch.push(request) }
+  }
+
+  @asked = proof_only(@asked + batch)
   if batch.is_empty() { none } else { batch }
 }
 
@@ -188,6 +217,7 @@ pub fn Loader.receive(edit self, request: Request<K>, take reply: Reply<K, V>)
   if @replies.has(request) { fail AlreadyAnswered {} }
   @replies[request] = without_empty_cursor(reply)
   _ = @in_flight.swap_remove(request)
+  prove @scout.is_sound(@replies)
   @scout.note_reply(request, @replies)
   prove @planner.is_caught_up_except(request, @replies)
   @planner.note_reply(request, @replies)

@@ -1,6 +1,6 @@
 // Follows one key's pages, from the first, as far as they have arrived with no gap.
 import ./paging {
-  cursor_after, gives_cursor, goes_on, is_listing, is_once_round, item_count, next_of,
+  all_items, cursor_after, gives_cursor, goes_on, is_listing, is_once_round, item_count, next_of,
   one_more_page,
 }
 import ./source { Item, Reply, Request }
@@ -23,6 +23,7 @@ pub fn Pager.follow(
   from replies
 
   claim @child_count == old @child_count + result.size
+  claim identical(all_items(@pages), all_items(old @pages) + result)
   claim if @missing is some(request) { not replies.has(request) }
   claim @has_moved_on(old self, key, replies)
   claim if (old self).is_true(key, replies) { @is_true(key, replies) }
@@ -31,6 +32,7 @@ pub fn Pager.follow(
   while @missing is some(request) and replies.get(request) is some(reply) {
     decreases (unfollowed(replies.values(), @cursors), Int(@missing is not none))
     invariant @child_count == old @child_count + found.size
+    invariant identical(all_items(@pages), all_items(old @pages) + found)
     invariant @has_moved_on(old self, key, replies)
     invariant if (old self).is_true(key, replies) { @is_true(key, replies) }
 

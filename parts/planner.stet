@@ -55,10 +55,14 @@ pub fn Planner.next(
   claim @asked == if result is some(request) { old @asked + [request] } else { old @asked }
   claim if result is some(request) { not replies.has(request) and growth.needs() is not none }
   claim if result is none and growth.needs() is not none { @is_idle(growth) }
+  claim if was_sound and result is not none {
+    0 <= @work_left(growth) < (old self).work_left(growth)
+  }
 
   if growth.needs() is none { return none }
   loop {
     decreases growth.tree.nodes.size - @horizon
+    invariant @work_left(growth) <= (old self).work_left(growth)
     invariant if was_sound { @is_sound(growth, replies) }
 
     // This stops short of the node that the tree is waiting on, since the tree isn't full there.
@@ -76,6 +80,7 @@ pub fn Planner.next(
 
     while @due.pop(is_sooner) is some(due) {
       decreases @due.size
+      invariant @work_left(growth) <= (old self).work_left(growth)
       invariant if was_sound { @is_sound(growth, replies) }
 
       if due.place < @horizon and not replies.has(due.request) {
@@ -108,6 +113,7 @@ fn Planner.advance(edit self, node: Node<K, V>, replies: Map<Request<K>, Reply<K
   }
 
   claim @shares == old @shares + [share_of(node)] and @horizon == old @horizon + 1
+  claim @due.size <= old @due.size + 1
   claim every key: K {
     if @listings.get(key) is some(now)
         and now.first_place != (old @listings).get(key)?.first_place {
@@ -172,7 +178,7 @@ fn Planner.follow(edit self, key: K, replies: Map<Request<K>, Reply<K, V>>) {
     @listings.get(other)?.first_place == (old @listings).get(other)?.first_place
   }
 
-  claim @has_followed(old self, key)
+  claim @has_followed(old self, key) and @due.size <= old @due.size + 1
 
   edit listing = @listings[key]
   @forecast += listing.pager.follow(key, replies).size * listing.place_count

@@ -31,6 +31,11 @@ pub spec fn Planner.fits(self, growth: Growth<K, V>) -> Bool {
     }
 }
 
+// Each node that hasn't been passed may queue one more request.
+pub spec fn Planner.work_left(self, growth: Growth<K, V>) -> Int {
+  @due.size + growth.tree.nodes.size - @shares.size
+}
+
 // Nothing is queued, and the horizon can go no further.
 pub spec fn Planner.is_idle(self, growth: Growth<K, V>) -> Bool {
   @due.items().size == 0 and (@has_retreated or @horizon >= growth.tree.nodes.size)

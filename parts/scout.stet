@@ -3,10 +3,15 @@
 // A place is known if it's a root, or is listed by the pages that have arrived for a known place.
 // The scout finds them all, and offers the page that each is missing, until they would fill the
 // budget. It then stops for good, so it never finds many more places than the tree could hold.
+part scout_rules
+
 import ./growth { Budget }
 import ./number_set { NumberSet }
 import ./numbering { Numbering }
 import ./pager { Pager }
+import ./paging {
+  all_items, cursor_after, goes_on, has_no_empty_cursor, is_all_so_far, next_cursor_is_not_empty,
+}
 import ./source { Item, Reply, Request }
 
 // An item without the caller's value.
@@ -18,6 +23,8 @@ type Place<K: Key + Copy + Owned> {
   is_open: Bool,          // It isn't a marked leaf, a cycle or at the depth limit.
   above: NumberSet,       // The keys above it, for as long as it may get more children.
   child_count: Size = 0,  // How many of its key's children have been given a place below it.
+  origin: ProofOnly<Origin<K>>,
+  below: ProofOnly<List<Size>> = proof_only([]),  // The positions of those places.
 }
 
 // One key's pages, and the open places that use them.
@@ -31,26 +38,52 @@ type Listing<K: Key + Copy + Owned, V: Copy + Owned> {
 type Due<K: Key + Copy + Owned> { depth: Size, request: Request<K> }
 
 pub type Scout<K: Key + Copy + Owned, V: Copy + Owned> {
-  budget: Budget,
+  pub readonly budget: Budget,
   places: List<Place<K>> = [],  // In the order that they became known.
   visited: Size = 0,            // The open places before this position are in their key's listing.
   listings: Map<K, Listing<K, V>> = Map(),
   numbering: Numbering<K> = Numbering.new(),
   due: Heap<Due<K>> = Heap(),
+  pub readonly roots: ProofOnly<List<Item<K, V>>>,
 }
 
-pub fn Scout.new(roots: [Item<K, V>], budget: Budget) -> Scout<K, V> {
-  var scout = Scout<K, V> { budget }
-  for root in roots { scout.place(child_of(root), 0, :empty) }
-  scout.explore(Map())
+pub fn Scout.new(
+  roots: [Item<K, V>],
+  budget: Budget,
+  replies: Map<Request<K>, Reply<K, V>>,
+) -> Scout<K, V> {
+  claim result.budget == budget and identical(result.roots, roots)
+  claim result.is_sound(replies)
+
+  var scout = Scout<K, V> { budget, roots: proof_only(roots) }
+  for number, root in roots {
+    invariant scout.is_linked() and scout.places.size == number
+
+    scout.place(child_of(root), none, :empty)
+  }
+
+  scout.explore(replies)
   scout
 }
 
 // Returns the shallowest missing page that's queued. It comes up again if a shallower place of its
 // key is found, and the planner may offer it too.
 pub fn Scout.next(edit self, replies: Map<Request<K>, Reply<K, V>>) -> Request<K>? {
+  spec was_sound = (old self).is_sound(replies)
+
+  claim if was_sound { @is_sound(replies) }
+  claim if result is some(request) {
+    not replies.has(request) and @work_left() < (old self).work_left()
+  }
+
+  claim if was_sound and result is some(request) { @is_wanted(request, replies) }
+
   if not @has_room() { return none }
   while @due.pop(is_shallower) is some(due) {
+    decreases @due.size
+    invariant @due.size <= old @due.size
+    invariant if was_sound { @has_true_queue(replies) }
+
     if not replies.has(due.request) { return due.request }
   }
 
@@ -59,13 +92,19 @@ pub fn Scout.next(edit self, replies: Map<Request<K>, Reply<K, V>>) -> Request<K
 
 // Call this once a request's reply is in `replies`, since it may make more places known.
 pub fn Scout.note_reply(edit self, request: Request<K>, replies: Map<Request<K>, Reply<K, V>>) {
+  claim if (old self).is_sound(replies) { @is_sound(replies) }
+
   if not @has_room() or @listings.get(request.parent)?.pager.missing != request { return }
 
   // A key may have very many places, so they aren't told of an empty page that isn't the last.
   has_gained = @follow(request.parent, replies)
   listing = @listings[request.parent]
   if has_gained or listing.pager.missing is none {
-    for at in copy listing.places { @add_children(at) }
+    for at in copy listing.places {
+      invariant if (old self).is_sound(replies) { @is_sound(replies) }
+
+      @add_children(at)
+    }
   }
 
   @explore(replies)
@@ -75,7 +114,12 @@ fn Scout.has_room(self) -> Bool { @places.size < @budget.max_nodes }
 
 // Visits each new place, and those that this makes known.
 fn Scout.explore(edit self, replies: Map<Request<K>, Reply<K, V>>) {
+  claim if (old self).is_sound(replies) { @is_sound(replies) }
+
   while @has_room() and @visited < @places.size {
+    decreases @budget.max_nodes - @visited
+    invariant if (old self).is_sound(replies) { @is_sound(replies) }
+
     if @places[@visited].is_open {
       @join_listing(@visited, replies)
       @add_children(@visited)
@@ -86,6 +130,10 @@ fn Scout.explore(edit self, replies: Map<Request<K>, Reply<K, V>>) {
 }
 
 fn Scout.join_listing(edit self, at: Size, replies: Map<Request<K>, Reply<K, V>>) {
+  claim if (old self).is_sound(replies) and old @places.get(at)?.is_open == true {
+    @is_sound(replies)
+  }
+
   key = copy @places[at].key
   depth = @places[at].depth
   edit listing = @listings.get(key) else {
@@ -104,9 +152,15 @@ fn Scout.join_listing(edit self, at: Size, replies: Map<Request<K>, Reply<K, V>>
 // Follows a key's pages as far as they have arrived, and queues the one after them. Returns whether
 // they had any children.
 fn Scout.follow(edit self, key: K, replies: Map<Request<K>, Reply<K, V>>) -> Bool {
+  claim if (old self).is_linked() { @is_linked() }
+  claim if (old self).has_true_listings(replies) { @has_true_listings(replies) }
+  claim if (old self).has_true_listings(replies) and (old self).has_true_queue(replies) {
+    @has_true_queue(replies)
+  }
+
   edit listing = @listings[key]
   found = listing.pager.follow(key, replies)
-  for item in found { listing.children.push(child_of(item)) }
+  listing.children.append(found.map(item => child_of(item)))
   if listing.pager.missing is some(request) {
     @due.push(Due { depth: listing.depth, request }, is_shallower)
   }
@@ -116,23 +170,65 @@ fn Scout.follow(edit self, key: K, replies: Map<Request<K>, Reply<K, V>>) -> Boo
 
 // Gives an open place the children that its key has gained since it last had any.
 fn Scout.add_children(edit self, at: Size) {
+  spec was_ready = (old self).is_linked()
+    and old @roots.size <= old @places.size
+    and old @places.get(at)?.is_open == true
+
+  claim if was_ready { @is_linked() }
+  claim @has_grown(old self, at)
+
   if not @has_room() { return }
-  edit place = @places[at]
-  listing = @listings[place.key]
-  children = copy listing.children[place.child_count..]
-  above = if children.is_empty() {
-    NumberSet.empty
-  } else {
-    @numbering.plus(place.above, place.key)
+  listing = @listings[@places[at].key]
+  has_ended = listing.pager.missing is none
+  children = copy listing.children[@places[at].child_count..]
+  above = if children.is_empty() { NumberSet.empty } else { @keys_above_children(at) }
+  for number, child in children {
+    invariant if was_ready { @is_linked() }
+    invariant @has_grown(old self, at)
+    invariant @places[at].child_count == old @places[at].child_count + number
+
+    @place(child, at, above)
   }
 
-  depth = place.depth + 1
-  place.child_count = listing.children.size
-  if listing.pager.missing is none { place.above = :empty }  // This frees what no other shares.
-  for child in children { @place(child, depth, above) }
+  if has_ended { @places[at].above = :empty }  // This frees what no other place shares.
 }
 
-fn Scout.place(edit self, child: Child<K>, depth: Size, above: NumberSet) {
+// Returns this place's key and those above it.
+fn Scout.keys_above_children(edit self, at: Size) -> NumberSet {
+  claim if (old self).knows_ancestors() { @knows_ancestors() }
+  claim if (old self).knows_ancestors()
+      and @places.get(at) is some(place)
+      and place.is_open
+      and not @is_finished(place) {
+    @numbering.stands_for(result, @keys_down_to(at))
+  }
+
+  @numbering.plus(@places[at].above, @places[at].key)
+}
+
+// Adds a place. `above` has the keys of its parent and of those above that.
+fn Scout.place(edit self, child: Child<K>, parent: Size?, above: NumberSet) {
+  spec was_ready = (old self).is_linked()
+    and (old self).is_next(child, parent)
+    and (old @numbering).stands_for(above, (old self).keys_down_to(parent))
+
+  claim if was_ready { @has_true_places() }
+  claim if was_ready { @has_true_children() }
+  claim if was_ready { @knows_ancestors() }
+  claim if was_ready { @has_true_users() }
+  claim @has_grown(old self, parent) and @places.size == old @places.size + 1
+  claim if parent is some(at) and (old @places).get(at) is some(was) {
+    @places[at].child_count == was.child_count + 1
+  }
+
+  spec origin = @origin_of(child, parent)
+  var depth: Size = 0
+  if parent is some(at) {
+    @places[at].child_count += 1
+    @places[at].below = proof_only(@places[at].below + [@places.size])
+    depth = @places[at].depth + 1
+  }
+
   is_open =
     not child.is_leaf and not @numbering.has(above, child.key) and depth != @budget.max_depth
   @places.push(Place {
@@ -140,6 +236,7 @@ fn Scout.place(edit self, child: Child<K>, depth: Size, above: NumberSet) {
     depth,
     is_open,
     above: if is_open { above } else { :empty },
+    origin: proof_only(origin),
   })
 }
 
