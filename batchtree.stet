@@ -15,7 +15,7 @@ import ./parts/paging {
 import ./parts/planner {
   Planner, fits_after_growth, fits_after_reply, idle_has_asked, unanswered_is_wanted,
 }
-import ./parts/scout { Scout, wanted_is_not_empty }
+import ./parts/scout { Scout, idle_has_covered, wanted_is_not_empty }
 import ./parts/source { without_empty_cursor }
 import ./parts/tree
 
@@ -77,12 +77,14 @@ pub type Loader<K: Key + Copy + Owned, V: Copy + Owned> {
   claim every method except [next_batch] { @asked == old @asked }
   claim are_in_flight(@in_flight, @asked, @replies)
   claim every request in @planner.asked { @asked.has(request) }
+  claim every request in @scout.offered { @asked.has(request) }
 
   // The planner knows each key's first missing page, and how much room its replies will take.
   claim @planner.is_sound(@growth, @replies) and adds_up(@growth)
 
   // The scout's places are all known from these roots and replies, and none is counted twice.
   claim @scout.is_sound(@replies)
+  claim @scout.is_caught_up(@replies)
   claim @scout.budget == @growth.budget and identical(@scout.roots, @roots)
 
   // The budgets are never exceeded.
@@ -145,6 +147,13 @@ pub fn Loader.next_batch(edit self, max_size: BatchSize) -> List<Request<K>>? {
   // A source would take an empty cursor to mean its first page.
   claim every request in (result else []) { request.cursor != "" }
 
+  // While there's room for all that's known, only a full batch leaves anything to be asked.
+  claim if @scout.known_count() < @growth.budget.max_nodes
+      and not @is_done()
+      and (result else []).size < max_size {
+    @scout.is_covered_by(@asked, @replies)
+  }
+
   // A load never stalls. If there's nothing to ask, it's done, or a request is still unanswered.
   claim if result is none and not @is_done() {
     any request in @asked { not @replies.has(request) }
@@ -178,7 +187,8 @@ pub fn Loader.next_batch(edit self, max_size: BatchSize) -> List<Request<K>>? {
   // The tree's own nodes are no deeper than any place that isn't in it yet.
   while batch.size < max_size and @scout.next(@replies) is some(request) {
     decreases @scout.work_left()
-    invariant @scout.is_sound(@replies)
+    invariant @scout.is_sound(@replies) and @scout.is_caught_up(@replies)
+    invariant every offered in @scout.offered { (@asked + batch).has(offered) }
     invariant are_in_flight(@in_flight, @asked + batch, @replies)
     invariant every any_request: Request<K> { (@asked + batch).count_of(any_request) <= 1 }
     invariant every offered in @planner.asked { (@asked + batch).has(offered) }
@@ -192,6 +202,10 @@ pub fn Loader.next_batch(edit self, max_size: BatchSize) -> List<Request<K>>? {
   }
 
   @asked = proof_only(@asked + batch)
+  proof if @scout.known_count() < @growth.budget.max_nodes and batch.size < max_size {
+    idle_has_covered(@scout, @asked, @replies)
+  }
+
   if batch.is_empty() { none } else { batch }
 }
 
@@ -217,7 +231,7 @@ pub fn Loader.receive(edit self, request: Request<K>, take reply: Reply<K, V>)
   if @replies.has(request) { fail AlreadyAnswered {} }
   @replies[request] = without_empty_cursor(reply)
   _ = @in_flight.swap_remove(request)
-  prove @scout.is_sound(@replies)
+  prove @scout.is_sound(@replies) and @scout.is_caught_up_except(request, @replies)
   @scout.note_reply(request, @replies)
   prove @planner.is_caught_up_except(request, @replies)
   @planner.note_reply(request, @replies)

@@ -3,14 +3,15 @@
 // A place is known if it's a root, or is listed by the pages that have arrived for a known place.
 // The scout finds them all, and offers the page that each is missing, until they would fill the
 // budget. It then stops for good, so it never finds many more places than the tree could hold.
-part scout_rules
+part coverage_rules, scout_rules
 
 import ./growth { Budget }
 import ./number_set { NumberSet }
 import ./numbering { Numbering }
 import ./pager { Pager }
 import ./paging {
-  all_items, cursor_after, goes_on, has_no_empty_cursor, is_all_so_far, next_cursor_is_not_empty,
+  all_items, cursor_after, goes_on, has_no_empty_cursor, is_all_so_far, item_count,
+  next_cursor_is_not_empty,
 }
 import ./source { Item, Reply, Request }
 
@@ -45,6 +46,8 @@ pub type Scout<K: Key + Copy + Owned, V: Copy + Owned> {
   numbering: Numbering<K> = Numbering.new(),
   due: Heap<Due<K>> = Heap(),
   pub readonly roots: ProofOnly<List<Item<K, V>>>,
+  // All that `next` has returned.
+  pub readonly offered: ProofOnly<List<Request<K>>> = proof_only([]),
 }
 
 pub fn Scout.new(
@@ -53,7 +56,7 @@ pub fn Scout.new(
   replies: Map<Request<K>, Reply<K, V>>,
 ) -> Scout<K, V> {
   claim result.budget == budget and identical(result.roots, roots)
-  claim result.is_sound(replies)
+  claim result.is_sound(replies) and result.is_caught_up(replies) and result.offered.size == 0
 
   var scout = Scout<K, V> { budget, roots: proof_only(roots) }
   for number, root in roots {
@@ -72,6 +75,9 @@ pub fn Scout.next(edit self, replies: Map<Request<K>, Reply<K, V>>) -> Request<K
   spec was_sound = (old self).is_sound(replies)
 
   claim if was_sound { @is_sound(replies) }
+  claim if (old self).is_caught_up(replies) { @is_caught_up(replies) }
+  claim @offered == if result is some(request) { old @offered + [request] } else { old @offered }
+  claim if result is none and @has_room() { @work_left() == 0 }
   claim if result is some(request) {
     not replies.has(request) and @work_left() < (old self).work_left()
   }
@@ -83,8 +89,14 @@ pub fn Scout.next(edit self, replies: Map<Request<K>, Reply<K, V>>) -> Request<K
     decreases @due.size
     invariant @due.size <= old @due.size
     invariant if was_sound { @has_true_queue(replies) }
+    invariant if (old self).is_caught_up(replies) {
+      every key: K { @is_waiting_on(key, replies) }
+    }
 
-    if not replies.has(due.request) { return due.request }
+    if not replies.has(due.request) {
+      @offered = proof_only(@offered + [due.request])
+      return due.request
+    }
   }
 
   none
@@ -92,21 +104,40 @@ pub fn Scout.next(edit self, replies: Map<Request<K>, Reply<K, V>>) -> Request<K
 
 // Call this once a request's reply is in `replies`, since it may make more places known.
 pub fn Scout.note_reply(edit self, request: Request<K>, replies: Map<Request<K>, Reply<K, V>>) {
-  claim if (old self).is_sound(replies) { @is_sound(replies) }
+  spec was_sound = (old self).is_sound(replies)
+  spec was_caught_up = was_sound and (old self).is_caught_up_except(request, replies)
+
+  claim if was_sound { @is_sound(replies) }
+  claim if was_caught_up { @is_caught_up(replies) }
 
   if not @has_room() or @listings.get(request.parent)?.pager.missing != request { return }
 
   // A key may have very many places, so they aren't told of an empty page that isn't the last.
   has_gained = @follow(request.parent, replies)
+  prove if was_caught_up {
+    every key: K { @is_waiting_on(key, replies) }
+  }
+
   listing = @listings[request.parent]
   if has_gained or listing.pager.missing is none {
-    for at in copy listing.places {
-      invariant if (old self).is_sound(replies) { @is_sound(replies) }
+    waiting = copy listing.places
+    for number, at in waiting {
+      invariant if was_sound { @is_sound(replies) }
+      invariant @places.size >= old @places.size
+      invariant if was_caught_up { @has_joined(@visited) }
+      invariant if was_caught_up and @has_room() {
+        every position, place in @places {
+          if position < @visited and place.is_open and not waiting[number..].has(position) {
+            place.child_count == @children_of(place.key).size
+          }
+        }
+      }
 
       @add_children(at)
     }
   }
 
+  prove if was_caught_up and @has_room() { @has_joined(@visited) and @has_added(@visited) }
   @explore(replies)
 }
 
@@ -114,11 +145,16 @@ fn Scout.has_room(self) -> Bool { @places.size < @budget.max_nodes }
 
 // Visits each new place, and those that this makes known.
 fn Scout.explore(edit self, replies: Map<Request<K>, Reply<K, V>>) {
-  claim if (old self).is_sound(replies) { @is_sound(replies) }
+  spec was_sound = (old self).is_sound(replies)
+  spec was_on_track = was_sound and (old self).is_on_track(replies)
+
+  claim if was_sound { @is_sound(replies) }
+  claim if was_on_track { @is_caught_up(replies) }
 
   while @has_room() and @visited < @places.size {
     decreases @budget.max_nodes - @visited
-    invariant if (old self).is_sound(replies) { @is_sound(replies) }
+    invariant if was_sound { @is_sound(replies) }
+    invariant if was_on_track { @is_on_track(replies) }
 
     if @places[@visited].is_open {
       @join_listing(@visited, replies)
@@ -132,6 +168,12 @@ fn Scout.explore(edit self, replies: Map<Request<K>, Reply<K, V>>) {
 fn Scout.join_listing(edit self, at: Size, replies: Map<Request<K>, Reply<K, V>>) {
   claim if (old self).is_sound(replies) and old @places.get(at)?.is_open == true {
     @is_sound(replies)
+  }
+
+  claim if (old self).has_joined(at) { @has_joined(at + 1) }
+  claim if (old self).has_joined(at) and (old self).has_added(at) { @has_added(at) }
+  claim every other: K {
+    if (old self).is_waiting_on(other, replies) { @is_waiting_on(other, replies) }
   }
 
   key = copy @places[at].key
@@ -158,6 +200,17 @@ fn Scout.follow(edit self, key: K, replies: Map<Request<K>, Reply<K, V>>) -> Boo
     @has_true_queue(replies)
   }
 
+  claim every other: K {
+    if other == key or (old self).is_waiting_on(other, replies) { @is_waiting_on(other, replies) }
+  }
+
+  claim every other: K {
+    @listings.get(other)?.places == (old @listings).get(other)?.places
+      and if other != key or not result {
+        @children_of(other).size == (old self).children_of(other).size
+      }
+  }
+
   edit listing = @listings[key]
   found = listing.pager.follow(key, replies)
   listing.children.append(found.map(item => child_of(item)))
@@ -176,6 +229,9 @@ fn Scout.add_children(edit self, at: Size) {
 
   claim if was_ready { @is_linked() }
   claim @has_grown(old self, at)
+  claim if @has_room() and @places.get(at) is some(place) {
+    place.child_count == @children_of(place.key).size
+  }
 
   if not @has_room() { return }
   listing = @listings[@places[at].key]

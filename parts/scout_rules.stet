@@ -25,7 +25,7 @@ pub spec fn Scout.is_wanted(
   request: Request<K>,
   replies: Map<Request<K>, Reply<K, V>>,
 ) -> Bool {
-  @places.size < @budget.max_nodes
+  @known_count() < @budget.max_nodes
     and @listings.get(request.parent) is some(listing)
     and listing.places.first() is some(at)
     and @is_open(at, request.parent)
@@ -45,6 +45,8 @@ pub proof fn wanted_is_not_empty<K: Key + Copy + Owned, V: Copy + Owned>(
 
   next_cursor_is_not_empty(scout.listings[request.parent].pager.pages, request.parent, replies)
 }
+
+pub spec fn Scout.known_count(self) -> Int { @places.size }
 
 pub spec fn Scout.work_left(self) -> Int { @due.size }
 
