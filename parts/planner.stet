@@ -51,6 +51,7 @@ pub fn Planner.next(
 ) -> Request<K>? {
   spec was_sound = (old self).is_sound(growth, replies) and growth.is_up_to_date(replies)
 
+  claim terminates
   claim if was_sound { @is_sound(growth, replies) }
   claim @asked == if result is some(request) { old @asked + [request] } else { old @asked }
   claim if result is some(request) { not replies.has(request) and growth.needs() is not none }
@@ -65,9 +66,12 @@ pub fn Planner.next(
     invariant @work_left(growth) <= (old self).work_left(growth)
     invariant if was_sound { @is_sound(growth, replies) }
 
+    spec start = @horizon
+
     // This stops short of the node that the tree is waiting on, since the tree isn't full there.
     while @forecast >= growth.budget.max_nodes {
       decreases @horizon
+      invariant @has_retreated or @horizon == start  // So the outer loop only goes on forward.
       invariant if was_sound { @is_sound(growth, replies) }
 
       proof if was_sound { full_is_past_current(self, growth, replies, @horizon) }

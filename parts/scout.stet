@@ -74,6 +74,7 @@ pub fn Scout.new(
 pub fn Scout.next(edit self, replies: Map<Request<K>, Reply<K, V>>) -> Request<K>? {
   spec was_sound = (old self).is_sound(replies)
 
+  claim terminates
   claim if was_sound { @is_sound(replies) }
   claim if (old self).is_caught_up(replies) { @is_caught_up(replies) }
   claim @offered == if result is some(request) { old @offered + [request] } else { old @offered }
@@ -107,6 +108,7 @@ pub fn Scout.note_reply(edit self, request: Request<K>, replies: Map<Request<K>,
   spec was_sound = (old self).is_sound(replies)
   spec was_caught_up = was_sound and (old self).is_caught_up_except(request, replies)
 
+  claim terminates
   claim if was_sound { @is_sound(replies) }
   claim if was_caught_up { @is_caught_up(replies) }
 
