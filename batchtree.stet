@@ -15,7 +15,7 @@ import ./parts/paging {
 import ./parts/planner {
   Planner, fits_after_growth, fits_after_reply, idle_has_asked, unanswered_is_wanted,
 }
-import ./parts/scout { Scout, idle_has_covered, wanted_is_not_empty }
+import ./parts/scout { Scout, idle_has_covered }
 import ./parts/source { without_empty_cursor }
 import ./parts/tree
 
@@ -197,7 +197,6 @@ pub fn Loader.next_batch(edit self, max_size: BatchSize) -> List<Request<K>>? {
       @planner.is_wanted(added, @growth, @replies) or @scout.is_wanted(added, @replies)
     }
 
-    proof wanted_is_not_empty(@scout, @replies, request)
     if @in_flight.add(request) { batch.push(request) }
   }
 

@@ -95,6 +95,4 @@ pub proof fn idle_has_covered<K: Key + Copy + Owned, V: Copy + Owned>(
   require every request in scout.offered { asked.has(request) }
 
   claim scout.is_covered_by(asked, replies)
-
-  prove every place in scout.places { scout.is_waiting_on(place.key, replies) }
 }

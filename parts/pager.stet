@@ -31,10 +31,6 @@ pub fn Pager.follow(
   var found = List<read Item<K, V>>()
   while @missing is some(request) and replies.get(request) is some(reply) {
     decreases (unfollowed(replies.values(), @cursors), Int(@missing is not none))
-    invariant @child_count == old @child_count + found.size
-    invariant identical(all_items(@pages), all_items(old @pages) + found)
-    invariant @has_moved_on(old self, key, replies)
-    invariant if (old self).is_true(key, replies) { @is_true(key, replies) }
 
     proof if (old self).is_true(key, replies) { one_more_page(@pages, reply, key, replies) }
     @pages = proof_only(@pages + [reply])
@@ -42,11 +38,7 @@ pub fn Pager.follow(
     :page(children, next) = reply else break
     @child_count += children.size
     for child in children { found.push(child) }
-    spec followed = @cursors
-    if next is some(cursor) and @cursors.add(cursor) {
-      proof one_fewer_unfollowed(replies.values(), followed, @cursors, cursor)
-      @missing = Request { parent: key, cursor }
-    }
+    if next is some(cursor) and @cursors.add(cursor) { @missing = Request { parent: key, cursor } }
   }
 
   found
@@ -85,23 +77,4 @@ spec fn unfollowed<K: Key + Copy + Owned, V: Copy + Owned>(
   cursors: Set<Text>,
 ) -> Int {
   replies.count(reply => next_of(reply) is some(cursor) and not cursors.has(cursor))
-}
-
-proof fn one_fewer_unfollowed<K: Key + Copy + Owned, V: Copy + Owned>(
-  replies: [Reply<K, V>],
-  before: Set<Text>,
-  after: Set<Text>,
-  cursor: Text,
-) {
-  require not before.has(cursor)
-  require every other: Text { after.has(other) == (other == cursor or before.has(other)) }
-
-  claim unfollowed(replies, after) <= unfollowed(replies, before)
-  claim if gives_cursor(replies, cursor) {
-    unfollowed(replies, after) < unfollowed(replies, before)
-  }
-
-  if replies.size > 0 {
-    one_fewer_unfollowed(replies[..replies.size - 1], before, after, cursor)
-  }
 }

@@ -122,21 +122,6 @@ pub proof fn listings_agree<K: Key + Copy + Owned, V: Copy + Owned>(
   if count > 0 { listings_agree(a, b, key, replies, count - 1) }
 }
 
-pub proof fn next_cursor_is_not_empty<K: Key + Copy + Owned, V: Copy + Owned>(
-  pages: [Reply<K, V>],
-  key: K,
-  replies: Map<Request<K>, Reply<K, V>>,
-) {
-  require is_listing(pages, key, replies) and has_no_empty_cursor(replies)
-
-  claim cursor_after(pages) != ""
-
-  if pages.last() is some(last) {
-    request = Request { parent: key, cursor: cursor_after(pages[..pages.size - 1]) }
-    prove identical(replies.get(request), some(last))
-  }
-}
-
 // What follows from adding the next page to a listing.
 pub proof fn one_more_page<K: Key + Copy + Owned, V: Copy + Owned>(
   pages: [Reply<K, V>],

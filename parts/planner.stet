@@ -7,10 +7,7 @@ part forecast_rules, planner_rules, progress_rules
 
 import ./growth { Growth, children_before }
 import ./pager { Pager }
-import ./paging {
-  cursor_after, goes_on, has_no_empty_cursor, is_all_so_far, listing_is_prefix,
-  next_cursor_is_not_empty,
-}
+import ./paging { cursor_after, goes_on, has_no_empty_cursor, is_all_so_far, listing_is_prefix }
 import ./source { Reply, Request }
 import ./tree { Node }
 
@@ -43,7 +40,7 @@ pub fn Planner.new(root_count: Size) -> Planner<K, V> {
   Planner { forecast: root_count, root_count: proof_only(root_count) }
 }
 
-// Returns the request that the tree will need soonest, of those that haven't been made or answered.
+// Returns the request that the tree will need soonest, of those not yet returned or answered.
 pub fn Planner.next(
   edit self,
   growth: Growth<K, V>,
@@ -63,7 +60,6 @@ pub fn Planner.next(
   if growth.needs() is none { return none }
   loop {
     decreases growth.tree.nodes.size - @horizon
-    invariant @work_left(growth) <= (old self).work_left(growth)
     invariant if was_sound { @is_sound(growth, replies) }
 
     spec start = @horizon
@@ -71,13 +67,10 @@ pub fn Planner.next(
     // This stops short of the node that the tree is waiting on, since the tree isn't full there.
     while @forecast >= growth.budget.max_nodes {
       decreases @horizon
-      invariant @has_retreated or @horizon == start  // So the outer loop only goes on forward.
+      invariant @has_retreated or @horizon == start  // Only a retreat moves it back.
       invariant if was_sound { @is_sound(growth, replies) }
 
       proof if was_sound { full_is_past_current(self, growth, replies, @horizon) }
-      prove if was_sound {
-        @shares[@horizon - 1] == share_of(growth.tree.nodes[@horizon - 1])
-      }
 
       @retreat(growth.tree.nodes[@horizon - 1])
     }
@@ -92,8 +85,6 @@ pub fn Planner.next(
         prove if was_sound { @is_repeat_free(replies) }
         prove if was_sound { @has_true_listings(replies) }
         prove if was_sound { @is_caught_up(replies) }
-        prove if was_sound { @is_counted() }
-        prove if was_sound { @fits(growth) }
         return due.request
       }
     }

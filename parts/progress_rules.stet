@@ -91,15 +91,12 @@ pub proof fn unanswered_is_wanted<K: Key + Copy + Owned, V: Copy + Owned>(
   claim planner.is_wanted(request, growth, replies)
   claim if has_no_empty_cursor(replies) { request.cursor != "" }
 
-  prove planner.times_planned(request) > 0
+  // It was handed out and has no reply, so it's still the page that its key is missing.
+  prove planner.missing_page(request.parent) == request
 
   at = planner.listings[request.parent].first_place
   if at <= growth.current {
     has_the_same_pages(planner, growth, replies, at, request.parent)
-  }
-
-  if has_no_empty_cursor(replies) {
-    next_cursor_is_not_empty(planner.listings[request.parent].pager.pages, request.parent, replies)
   }
 }
 

@@ -9,10 +9,7 @@ import ./growth { Budget }
 import ./number_set { NumberSet }
 import ./numbering { Numbering }
 import ./pager { Pager }
-import ./paging {
-  all_items, cursor_after, goes_on, has_no_empty_cursor, is_all_so_far, item_count,
-  next_cursor_is_not_empty,
-}
+import ./paging { all_items, cursor_after, goes_on, has_no_empty_cursor, is_all_so_far, item_count }
 import ./source { Item, Reply, Request }
 
 // An item without the caller's value.
@@ -25,7 +22,7 @@ type Place<K: Key + Copy + Owned> {
   above: NumberSet,       // The keys above it, for as long as it may get more children.
   child_count: Size = 0,  // How many of its key's children have been given a place below it.
   origin: ProofOnly<Origin<K>>,
-  below: ProofOnly<List<Size>> = proof_only([]),  // The positions of those places.
+  below: ProofOnly<List<Size>> = proof_only([]),  // The positions of its children.
 }
 
 // One key's pages, and the open places that use them.
@@ -84,11 +81,11 @@ pub fn Scout.next(edit self, replies: Map<Request<K>, Reply<K, V>>) -> Request<K
   }
 
   claim if was_sound and result is some(request) { @is_wanted(request, replies) }
+  claim if was_sound and has_no_empty_cursor(replies) { result?.cursor != "" }
 
   if not @has_room() { return none }
   while @due.pop(is_shallower) is some(due) {
     decreases @due.size
-    invariant @due.size <= old @due.size
     invariant if was_sound { @has_true_queue(replies) }
     invariant if (old self).is_caught_up(replies) {
       every key: K { @is_waiting_on(key, replies) }
@@ -116,17 +113,11 @@ pub fn Scout.note_reply(edit self, request: Request<K>, replies: Map<Request<K>,
 
   // A key may have very many places, so they aren't told of an empty page that isn't the last.
   has_gained = @follow(request.parent, replies)
-  prove if was_caught_up {
-    every key: K { @is_waiting_on(key, replies) }
-  }
-
   listing = @listings[request.parent]
   if has_gained or listing.pager.missing is none {
     waiting = copy listing.places
     for number, at in waiting {
       invariant if was_sound { @is_sound(replies) }
-      invariant @places.size >= old @places.size
-      invariant if was_caught_up { @has_joined(@visited) }
       invariant if was_caught_up and @has_room() {
         every position, place in @places {
           if position < @visited and place.is_open and not waiting[number..].has(position) {
@@ -139,7 +130,6 @@ pub fn Scout.note_reply(edit self, request: Request<K>, replies: Map<Request<K>,
     }
   }
 
-  prove if was_caught_up and @has_room() { @has_joined(@visited) and @has_added(@visited) }
   @explore(replies)
 }
 
@@ -167,6 +157,7 @@ fn Scout.explore(edit self, replies: Map<Request<K>, Reply<K, V>>) {
   }
 }
 
+// Adds an open place to its key's listing. The key's missing page is due at its shallowest depth.
 fn Scout.join_listing(edit self, at: Size, replies: Map<Request<K>, Reply<K, V>>) {
   claim if (old self).is_sound(replies) and old @places.get(at)?.is_open == true {
     @is_sound(replies)

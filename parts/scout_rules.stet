@@ -34,18 +34,6 @@ pub spec fn Scout.is_wanted(
     and request.cursor == cursor_after(listing.pager.pages)
 }
 
-pub proof fn wanted_is_not_empty<K: Key + Copy + Owned, V: Copy + Owned>(
-  scout: Scout<K, V>,
-  replies: Map<Request<K>, Reply<K, V>>,
-  request: Request<K>,
-) {
-  require scout.is_wanted(request, replies) and has_no_empty_cursor(replies)
-
-  claim request.cursor != ""
-
-  next_cursor_is_not_empty(scout.listings[request.parent].pager.pages, request.parent, replies)
-}
-
 pub spec fn Scout.known_count(self) -> Int { @places.size }
 
 pub spec fn Scout.work_left(self) -> Int { @due.size }
