@@ -42,6 +42,18 @@ test "the requests for nodes that are in the tree come first" {
   expect ask(edit loader) == "a@2 x c"
 }
 
+test "a key's pages are due at its shallowest place, even if that was found last" {
+  var loader = start("slow a b")
+  expect ask(edit loader) == "slow a b"
+  answer(edit loader, "b", "c")
+  answer(edit loader, "c", "d e")
+  answer(edit loader, "d", "k")
+  answer(edit loader, "a", "k")
+  expect ask(edit loader, 1) == "k"
+  answer(edit loader, "k", "", next: "2")
+  expect ask(edit loader) == "k@2 e"
+}
+
 test "a cycle, a marked leaf and a place at the depth limit aren't asked about early" {
   var loader = Loader.new(items("a b"), Budget { max_nodes: 100, max_depth: 2 })
   expect ask(edit loader) == "a b"
