@@ -47,6 +47,15 @@ demo/main.stet is a longer example, with pages and both limits.
 - **End the pages with none or an empty cursor.** They mean the same, so the empty cursor is never asked for, and a reply for it is accepted and never used. Any other text, even a space, is a cursor.
 - **Retry before you report a failure,** since a failure is final. The pages before it stay in the tree.
 - **Set `is_leaf` on an Item** if the source says that it has no children, and they won't be asked for.
+- **A loop of pages is only seen when a cursor repeats,** and the page that repeats it is shown. The first page is asked for with no cursor, so a loop back to it shows its children twice, and they count against the budget.
+
+### What's asked for
+The tree grows level by level, but the requests don't wait for it. A place is *known* if it's a root, or is listed by the pages that have arrived for a known place, from the first page on with no gap. A marked leaf, a cycle and a place at `max_depth` list nothing and need nothing. A key counts once for each of its places.
+
+- While there are fewer known places than `max_nodes`, the first missing page of every one is due, whether or not it's in the tree yet. So one slow or long folder doesn't hold up the others.
+- After that, only nodes that are in the tree are asked about, and only if the replies so far leave room for their children.
+- Requests for nodes that are in the tree come first, in the tree's order. The rest follow by depth, in any order within one.
+- **Some requests may be wasted.** Asking early reserves nothing. If a slow, shallower reply then takes the room, the early reply goes unused.
 
 ## Reading the tree
 A tree has `roots()`, `children(node)`, `parent(node)`, `depth_first()`, `outline(label)`, and `nodes`, which lists them level by level. A node has its `key`, `value`, `depth` and `status`. Go by the status, and not by whether it has children.
@@ -64,11 +73,11 @@ A tree has `roots()`, `children(node)`, `parent(node)`, `depth_first()`, `outlin
 
 `status.is_unfinished()` is true for all but the first two. A key with several parents is shown in full under each, and each place counts toward `max_nodes`.
 
-A million nodes take about a second or less, however deep the tree is. The loader keeps every reply until it's dropped. Empty pages use none of the budget, but are read again at each of their key's places, so 1,000 of them for a key with 100,000 places take about six seconds.
+A million nodes take two or three seconds at most, however deep the tree is and whatever order the replies come in. The loader keeps every reply until it's dropped. Empty pages use none of the budget, but are read again at each of their key's places, so 1,000 of them for a key with 100,000 places take about six seconds.
 
 ## What's proved
 **The tree**
-- Two loads with the same roots, budget and replies have the same tree, whatever order the replies came in and however they were batched. If both are done, it doesn't matter that one had replies which the other didn't.
+- Two loads with the same roots, budget and replies have the same tree, whatever order the replies came in and however they were batched, so what was asked for early makes no difference. If both are done, it doesn't matter that one had replies which the other didn't.
 - `roots()` has your roots' keys and values, in order. `children(node)` has those of its own key's pages, in order, from the first child on and with no gaps. The tree has no other nodes, and `parent(node)` and `depth` agree with these links.
 - The tree never has more than `max_nodes` nodes, or one deeper than `max_depth`.
 - Shallower nodes come first. A node has all the children that its key's pages gave if anything in the tree is deeper than they are, or if the load is done with room to spare. That holds whatever its status says, unless its place was marked `is_leaf`, its key is an ancestor's, or it's at `max_depth`.
@@ -82,7 +91,8 @@ A million nodes take about a second or less, however deep the tree is. The loade
 
 **The requests**
 - No request is handed out twice, or after its reply has come. A batch has from one to `max_size` requests.
-- Each request is for the first missing page of a node that's `:loading`. So nothing is fetched for a cycle, or past a last page, a failure or a repeated cursor.
+- Each request is for the first missing page of a node that's `:loading`, or of a known place that isn't a marked leaf, a cycle or at `max_depth`. So nothing is fetched for those, or past a last page, a failure or a repeated cursor. Nothing is asked for once the load is done.
+- Nothing is held back while there are fewer known places than `max_nodes`. Unless a batch is full or the load is done, the first missing page of every known place that needs one has been asked for.
 - The empty cursor is never asked for. A page that gives it is kept as a last page, and all that's said here of pages goes by that.
 - A load never stalls. If every request has been answered and `next_batch` returns none, it's done.
 - `next_batch` and `receive` never loop forever.
@@ -94,10 +104,12 @@ A million nodes take about a second or less, however deep the tree is. The loade
 - They don't bound the number of requests. A source that sends empty pages with new cursors forever will keep you fetching, until you report a failure.
 
 ## What's only tested
-Thousands of random loads are compared with a plain model. Their sources are tangled, wide, deep or have up to 14 pages for a key, with loops of cursors back to any page. Some loads start from cached replies. Beyond what's proved, they check that:
+Thousands of random loads are compared with a plain model. Their sources are tangled, wide, deep or have up to 14 pages for a key, with loops of cursors back to any page. Some loads start from cached replies, and some leave their oldest requests waiting. Beyond what's proved, they check that:
 - the last of the node budget goes from left to right among nodes of one depth, and a full tree opens no more pages
-- each batch is as full as it can be, with the shallowest requests first
+- each batch has the tree's own requests first, and then the rest by depth
+- once the known places would fill the budget, a batch is as full of the tree's own requests as it can be, and has no others
+- an empty cursor and no cursor give the same requests
 - no request is handed out once the replies so far show that there's no room for it
 - `depth_first()` and `outline(label)` list every node, in order, and the outline marks just the unfinished ones
 
-Speed is only tested too: test/large.stet loads a million nodes in ten shapes, and test/deep.stet times random sources that are tens of thousands of levels deep.
+Speed is only tested too: test/large.stet loads a million nodes in twelve shapes, each with and without a root that's answered last, and test/deep.stet times random sources that are tens of thousands of levels deep. test/importer.sh runs the example above in a project of its own.
