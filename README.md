@@ -73,7 +73,7 @@ A tree has `roots()`, `children(node)`, `parent(node)`, `depth_first()`, `outlin
 
 `status.is_unfinished()` is true for all but the first two. A key with several parents is shown in full under each, and each place counts toward `max_nodes`.
 
-A million nodes take two or three seconds at most, however deep the tree is and whatever order the replies come in. The loader keeps every reply until it's dropped. Empty pages use none of the budget, but are read again at each of their key's places, so 1,000 of them for a key with 100,000 places take about six seconds.
+A million nodes take a few seconds at most, however deep the tree is and whatever order the replies come in. The loader keeps every reply until it's dropped. Empty pages use none of the budget, but are read again at each of their key's places, so 1,000 of them for a key with 100,000 places take about six seconds.
 
 ## What's proved
 **The tree**
