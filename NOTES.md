@@ -1,9 +1,7 @@
 # Notes
 
 ## Open questions
-- **Does a key with two parents appear twice?** The spec only says that it's fetched once. It's shown in full in both places, and each place counts against the node budget.
-- **Who gets the last of the node budget, among nodes of one depth?** They're taken from left to right, so earlier parents get all of their children before later ones get any.
-- **What if the roots alone are over the node budget?** The load is refused, since a root that was left out would have no branch to say so.
+- **Does a cycle have a home without `expand_once`?** Homes are only defined with the option on, so `home(node)` gives nothing without it. A cycle still leads to its ancestor when gaps are found.
 
 ## Rules that must always hold
 1. The same replies give me the same tree, whatever order they arrive in.
@@ -16,13 +14,18 @@
 8. An empty cursor and no cursor give me the same tree and the same requests.
 9. While the budget has room for all that's known, I never wait on one branch to be asked about another.
 10. What was asked for early never changes the tree.
+11. With `expand_once`, only a key's home has its children, whatever order the replies come in.
+12. If a node has no gaps, every key that the replies put below it is in the tree, short of what's under marked leaves.
+13. Given room for both, the tree has the same keys and parent-to-child pairs of keys with `expand_once` as without.
 
 ## Other rules
+- The last of the node budget goes from left to right, so earlier parents get all of their children before later ones get any.
 - Each place's `is_leaf` mark is believed. A marked place is a leaf, even if its key's request fails at another.
-- A known place counts toward the point where asking ahead stops, even if it's a marked leaf, a cycle or at the depth limit, since it would take room in the tree.
-- A key that's only known ahead of the tree is asked about at the depth of its shallowest place.
-- If several statuses fit a new node, `is_leaf` comes first, then a cycle, then the depth limit, and then the node limit.
+- A known place counts toward the point where asking ahead stops, even if it's a marked leaf, a cycle, shared or at the depth limit, since it would take room in the tree.
+- Without `expand_once`, a key that's only known ahead of the tree is asked about at the depth of its shallowest place.
+- If several statuses fit a new node, `is_leaf` comes first, then a cycle, then shared, then the depth limit, and then the node limit.
 - A full tree opens no more pages. So a node that it hadn't reached is `:node_limit`, even if a reply had said that it was empty or had failed.
-- A child that one parent lists twice is shown twice, since the two may have different values.
+- A child that one parent lists twice is shown twice, since the two may have different values. With `expand_once`, the second is shared.
+- A marked leaf is never a home or shared, and has no gaps, whatever happens to its key elsewhere.
 - Which requests are made may depend on the order of the replies, though the tree doesn't.
 - An outline has one line for each node, so line breaks inside a label or a failure's reason become a space. The node's own value and status keep them.
