@@ -16,6 +16,8 @@ import ./tree { Node, Status, Tree }
 pub data Budget {
   max_nodes: Size,          // The roots count too.
   max_depth: Size? = none,  // With 0, the tree has only its roots.
+  // Only gives children to a key's home, which is its first place that isn't a marked leaf.
+  expand_once: Bool = false,
 }
 
 // A root that was left out would have no branch to say so, so the load is refused.
@@ -36,6 +38,7 @@ pub type Growth<K: Key + Copy + Owned, V: Copy + Owned> {
   // For each node from the current one on, the keys above it, which would be a cycle below it.
   above: List<NumberSet> = [],
   numbering: Numbering<K> = Numbering.new(),
+  homes: Map<K, Size> = Map(),  // With `expand_once`, the position of each key's home.
   // For each node, the keys above it, the item that it was made from, and the replies it has taken.
   pub readonly ancestors: ProofOnly<List<List<K>>> = proof_only([]),
   pub readonly origins: ProofOnly<List<Item<K, V>>> = proof_only([]),
@@ -147,10 +150,18 @@ fn Growth.place(edit self, item: Item<K, V>, parent: Size?, above: NumberSet) {
     depth = @tree.nodes[at].depth + 1
   }
 
+  var home: Size? = none
+  if @budget.expand_once and not item.is_leaf {
+    home = @homes.get(item.key)
+    if home is none { @homes[item.key] = @tree.nodes.size }
+  }
+
   status: Status = if item.is_leaf {
     :leaf
   } else if @numbering.has(above, item.key) {
     :cycle
+  } else if home is not none {
+    :shared
   } else if depth == @budget.max_depth {
     :depth_limit
   } else {
@@ -159,7 +170,7 @@ fn Growth.place(edit self, item: Item<K, V>, parent: Size?, above: NumberSet) {
 
   @ancestors = proof_only(@ancestors + [@keys_down_to(parent)])
   @above.push(above)
-  @tree.nodes.push(Node { key: item.key, value: item.value, depth, status, parent })
+  @tree.nodes.push(Node { key: item.key, value: item.value, depth, status, parent, home })
   @origins = proof_only(@origins + [item])
   @taken = proof_only(@taken + [[]])
 }

@@ -62,7 +62,7 @@ spec fn Growth.may_become(
       }
     :repeated_cursor => did_all_fit and next is some(cursor) and before.cursors.has(cursor)
     :node_limit => not did_all_fit and @tree.nodes.size == @budget.max_nodes
-    :cycle | :depth_limit | :failed(_) => false
+    :cycle | :shared | :depth_limit | :failed(_) => false
   }
 }
 
@@ -165,7 +165,7 @@ spec fn is_borne_out<K: Key + Copy + Owned, V: Copy + Owned>(
     :failed(reason) => has_all and pages.last() is some(:failed(given)) and given == reason
     :repeated_cursor => has_all and is_looped(pages)
     :node_limit => child_count < item_count(pages) or goes_on(pages)
-    :cycle | :depth_limit => has_all and pages.size == 0
+    :cycle | :shared | :depth_limit => has_all and pages.size == 0
   }
 }
 

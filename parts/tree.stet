@@ -8,6 +8,7 @@ pub type Status =
   | depth_limit      // It's as deep as the budget allows. It may or may not have children.
   | node_limit       // The tree was full before its children were known to be complete.
   | cycle            // Its key is also one of its ancestors', and its children are shown there.
+  | shared           // Its key has its home elsewhere, and its children are shown there.
   | failed(Text)     // A request for its children failed, for this reason.
   | repeated_cursor  // One of its pages led back to an earlier one, so they would never end.
 
@@ -23,6 +24,7 @@ Status is Shown {
       :depth_limit => "depth limit"
       :node_limit => "node limit"
       :cycle => "cycle"
+      :shared => "shared"
       :failed(reason) => "failed: {reason}"
       :repeated_cursor => "repeated cursor"
     }
@@ -36,6 +38,7 @@ pub data Node<K: Key + Copy + Owned, V: Copy + Owned> {
   status: Status,
   // These are positions in the tree's `nodes`, where a node's children are side by side.
   parent: Size?,
+  home: Size? = none,
   first_child: Size = 0,
   child_count: Size = 0,
 }
@@ -58,6 +61,14 @@ pub fn Tree.parent(self, node: Node<K, V>) -> read Node<K, V>? {
   from self
 
   @nodes[try node.parent]
+}
+
+// With `expand_once`, returns the one place that may have the children of a shared place or a
+// cycle. Returns none for any other node.
+pub fn Tree.home(self, node: Node<K, V>) -> read Node<K, V>? {
+  from self
+
+  @nodes[try node.home]
 }
 
 // Returns every node in the order of an outline, where each is followed by all that's under it.

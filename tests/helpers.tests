@@ -12,6 +12,10 @@ pub fn start(roots: Str, max_nodes: Size = 100) -> Names {
   Loader.new(items(roots), Budget { max_nodes })
 }
 
+pub fn start_once(roots: Str, max_nodes: Size = 100, max_depth: Size? = none) -> Names {
+  Loader.new(items(roots), Budget { max_nodes, max_depth, expand_once: true })
+}
+
 // A request is written "a" for the first page of a's children, and "a@2" for the one at cursor 2.
 fn read_request(text: Str) -> Request<Text> {
   (parent, cursor) = text.cut('@')
@@ -35,6 +39,22 @@ pub fn answer(edit loader: Names, request: Str, children: Str, next: Str? = none
 pub fn refuse(edit loader: Names, request: Str, reason: Str) {
   loader.receive(read_request(request), :failed(reason))
 }
+
+// Answers each batch in full before it takes the next, and returns the batches.
+pub fn finish(edit loader: Names, children_of: fn(Str) -> Text) -> List<Text> {
+  var batches = List<Text>()
+  while loader.next_batch(100) is some(batch) {
+    batches.push(batch.map(write_request).join(" "))
+    for request in batch {
+      answer(edit loader, request.parent, children_of(request.parent))
+    }
+  }
+
+  expect loader.is_done()
+  batches
+}
+
+pub fn outline(loader: Names) -> Text { loader.tree().outline(node => node.key) }
 
 pub fn keys(loader: Names) -> Text { loader.tree().nodes.map(node => node.key).join(" ") }
 

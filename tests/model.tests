@@ -1,6 +1,6 @@
 // Loads random sources in random orders, and compares each tree with that of a plain model
 // which has the whole source in front of it.
-import batchtree { Budget, Item, Loader, Reply, Request, Status, Tree }
+import batchtree { Budget, Item, Loader, Node, Reply, Request, Status, Tree }
 import random
 
 // The most that a source may have of each thing. With few keys, most have repeats and loops.
@@ -45,14 +45,14 @@ fn Shape.random_listing(self, edit rng: random.Rng, key: Int) -> Listing {
   Listing { pages, ending }
 }
 
-fn Shape.random_world(self, edit rng: random.Rng) -> World {
+fn Shape.random_world(self, edit rng: random.Rng, expand_once: Bool) -> World {
   root_count = if rng.below(50) == 0 { 0 } else { 1 + rng.below(@roots) }
   max_nodes = root_count + rng.below(if rng.below(2) == 0 { 15 } else { 120 })
   max_depth: Size? = if rng.below(2) == 0 { rng.below(@depth + 1) } else { none }
   World {
     roots: @random_items(edit rng, root_count),
     listings: List.filled_by(@keys, key => @random_listing(edit rng, key)),
-    budget: Budget { max_nodes, max_depth },
+    budget: Budget { max_nodes, max_depth, expand_once },
   }
 }
 
@@ -82,7 +82,7 @@ fn World.reply(self, request: Request<Int>) -> Reply<Int, Int> {
 }
 
 // A node, with the keys from its root down to itself.
-type Row { path: List<Int>, value: Int, status: Status }
+type Row { path: List<Int>, value: Int, status: Status, home: Size? = none }
 
 fn World.row(self, above: [Int], item: Item<Int, Int>) -> Row {
   var status = Status.loading
@@ -92,8 +92,24 @@ fn World.row(self, above: [Int], item: Item<Int, Int>) -> Row {
   Row { path: above + [item.key], value: item.value, status }
 }
 
+// Adds a row to the tree. `unmarked` has the key of each row, or none for a marked leaf.
+fn World.add_row(
+  self,
+  edit rows: List<Row>,
+  edit unmarked: List<Int?>,
+  above: [Int],
+  item: Item<Int, Int>,
+) {
+  var row = @row(above, item)
+  if @budget.expand_once and not item.is_leaf { row.home = unmarked.find(item.key) }
+  if row.home is not none and row.status is not :cycle { row.status = :shared }
+  rows.push(row)
+  unmarked.push(if item.is_leaf { none } else { item.key })
+}
+
 fn World.expected(self) -> List<Row> {
-  var rows = @roots.map(root => @row([], root))
+  var rows = List<Row>(), unmarked = List<Int?>()
+  for root in @roots { @add_row(edit rows, edit unmarked, [], root) }
   for at in 0..@budget.max_nodes {
     if rows.get(at)?.status != :loading { continue }
     path = copy rows[at].path
@@ -118,7 +134,7 @@ fn World.expected(self) -> List<Row> {
       if rows.size == @budget.max_nodes { status = :node_limit }
       for child in page {
         if rows.size < @budget.max_nodes {
-          rows.push(@row(path, child))
+          @add_row(edit rows, edit unmarked, path, child)
         } else {
           status = :node_limit
         }
@@ -132,15 +148,18 @@ fn World.expected(self) -> List<Row> {
   rows
 }
 
+fn row_of(above: [Int], node: Node<Int, Int>) -> Row {
+  Row { path: above + [node.key], value: node.value, status: node.status, home: node.home }
+}
+
 // Reads the tree from its roots down, so that its links are compared too.
 fn rows_of(tree: Tree<Int, Int>) -> List<Row> {
-  var rows =
-    tree.roots().map(root => Row { path: [root.key], value: root.value, status: root.status })
+  var rows = tree.roots().map(root => row_of([], root))
   for at, node in tree.nodes {
     expect node.depth == rows[at].path.size - 1 and (node.parent is none) == (node.depth == 0)
     for child in tree.children(node) {
       expect child.parent == at
-      rows.push(Row { path: rows[at].path + [child.key], value: child.value, status: child.status })
+      rows.push(row_of(rows[at].path, child))
     }
   }
 
@@ -275,7 +294,7 @@ test "every order of replies gives the model's tree, from just the requests that
   seed: u64,
 ) {
   var rng = random.new(seed)
-  world = each(Shape.all).random_world(edit rng)
+  world = each(Shape.all).random_world(edit rng, each(false, true))
   tree = load_at_random(world, edit rng).tree
   expect rows_of(tree) == world.expected()
   expect load_at_random(world, edit rng).tree == tree
@@ -283,7 +302,7 @@ test "every order of replies gives the model's tree, from just the requests that
 
 test "an empty cursor and no cursor give the same tree and the same requests" (seed: u64) {
   var rng = random.new(seed)
-  world = each(Shape.all).random_world(edit rng)
+  world = each(Shape.all).random_world(edit rng, each(false, true))
   var without = copy world, same_rng = copy rng
   for edit listing in without.listings {
     if listing.ending is :empty_cursor { listing.ending = :no_cursor }
@@ -301,7 +320,7 @@ fn places_down_to(tree: Tree<Int, Int>, at: Size) -> List<Size> {
 
 test "a random tree reads the same depth first, upward and as an outline" (seed: u64) {
   var rng = random.new(seed)
-  world = each(Shape.all).random_world(edit rng)
+  world = each(Shape.all).random_world(edit rng, each(false, true))
   tree = load_at_random(world, edit rng).tree
   rows = world.expected()
   order = List.filled_by(rows.size, at => at).sorted_by(at => places_down_to(tree, at))
@@ -318,16 +337,37 @@ test "a random tree reads the same depth first, upward and as an outline" (seed:
   expect tree.outline(node => "{node.value}") == outline
 }
 
+// Each key, with the key of its parent.
+fn pairs_of(tree: Tree<Int, Int>) -> Set<(Int?, Int)> {
+  Set.of(tree.nodes.map(node => (tree.parent(node)?.key, node.key)))
+}
+
+test "expanding each key once loses no key or link, and repeats no children" (seed: u64) {
+  var rng = random.new(seed)
+  var world = each(Shape.all).random_world(edit rng, false)
+  world.budget.max_nodes = 300
+  full = load_at_random(world, edit rng).tree
+  world.budget.expand_once = true
+  once = load_at_random(world, edit rng).tree
+  if full.nodes.size < 300 { expect pairs_of(once) == pairs_of(full) }
+
+  parents = once.nodes.filter(node => node.child_count > 0).map(node => node.key)
+  expect Set.of(parents).size == parents.size
+}
+
 test "the random sources reach every way that a branch can end" {
   shape = each(Shape.all)
+  expand_once = each(false, true)
   var rng = random.new(1), seen = List<Status>(), longest_path = 0
   for _ in 0..100 {
-    for row in shape.random_world(edit rng).expected() {
+    for row in shape.random_world(edit rng, expand_once).expected() {
       seen.push_unique(if row.status is :failed(_) { :failed("") } else { row.status })
       if row.status is :cycle { longest_path = max(longest_path, row.path.size) }
     }
   }
 
-  expect seen.size == 7 and not seen.has(:loading)
+  expect seen.size == 7 + Int(expand_once)
+    and seen.has(:shared) == expand_once
+    and not seen.has(:loading)
   if shape is :deep { expect longest_path > 25 }
 }

@@ -61,6 +61,7 @@ expect start("").tree().outline(node => node.key) == ""
 
 test "each status has its own words" {
   statuses = [Status.leaf, :complete, :loading, :depth_limit, :node_limit, :cycle, :repeated_cursor]
+  expect "{Status.shared}" == "shared"
   expect statuses.map(status => "{status}").join(", ")
     == "leaf, complete, loading, depth limit, node limit, cycle, repeated cursor"
 }
