@@ -150,10 +150,11 @@ fn Growth.place(edit self, item: Item<K, V>, parent: Size?, above: NumberSet) {
     depth = @tree.nodes[at].depth + 1
   }
 
+  position = @tree.nodes.size
   var home: Size? = none
   if @budget.expand_once and not item.is_leaf {
     home = @homes.get(item.key)
-    if home is none { @homes[item.key] = @tree.nodes.size }
+    if home is none { @homes[item.key] = position }
   }
 
   status: Status = if item.is_leaf {
@@ -170,7 +171,7 @@ fn Growth.place(edit self, item: Item<K, V>, parent: Size?, above: NumberSet) {
 
   @ancestors = proof_only(@ancestors + [@keys_down_to(parent)])
   @above.push(above)
-  @tree.nodes.push(Node { key: item.key, value: item.value, depth, status, parent, home })
+  @tree.nodes.push(Node { key: item.key, value: item.value, depth, status, position, parent, home })
   @origins = proof_only(@origins + [item])
   @taken = proof_only(@taken + [[]])
 }

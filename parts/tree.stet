@@ -1,4 +1,5 @@
 // The tree that a load produces. It's stored flat, so no depth can overflow the stack.
+part gaps
 
 // Says whether all of a node's children are in the tree, and if not, why.
 pub type Status =
@@ -37,6 +38,7 @@ pub data Node<K: Key + Copy + Owned, V: Copy + Owned> {
   depth: Size,  // A root's depth is 0.
   status: Status,
   // These are positions in the tree's `nodes`, where a node's children are side by side.
+  position: Size = 0,
   parent: Size?,
   home: Size? = none,
   first_child: Size = 0,
@@ -86,10 +88,16 @@ pub fn Tree.depth_first(self) -> List<read Node<K, V>> {
 // Returns a line for each node, indented by its depth. An unfinished one's says why it stopped.
 // Line breaks inside a label or a failure's reason are shown as a space.
 pub fn Tree.outline(self, label: fn(Node<K, V>) -> Text) -> Text {
+  gaps = if @nodes.any(node => node.status is :shared) { @gaps() } else { [] }
   var text = ""
   for node in @depth_first() {
     text.add("  ".repeat(node.depth) + on_one_line(label(node)))
-    if node.status.is_unfinished() { text.add(" [{on_one_line("{node.status}")}]") }
+    if node.status is :shared and gaps[node.position] {
+      text.add(" [shared, has gaps]")
+    } else if node.status.is_unfinished() {
+      text.add(" [{on_one_line("{node.status}")}]")
+    }
+
     text.add("\n")
   }
 

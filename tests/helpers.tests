@@ -58,4 +58,10 @@ pub fn outline(loader: Names) -> Text { loader.tree().outline(node => node.key) 
 
 pub fn keys(loader: Names) -> Text { loader.tree().nodes.map(node => node.key).join(" ") }
 
+// Returns the keys of the nodes that have no gaps, level by level.
+pub fn without_gaps(loader: Names) -> Text {
+  gaps = loader.tree().gaps()
+  loader.tree().nodes.filter(node => not gaps[node.position]).map(node => node.key).join(" ")
+}
+
 pub fn statuses(loader: Names) -> List<Status> { loader.tree().nodes.map(node => node.status) }

@@ -156,6 +156,7 @@ fn row_of(above: [Int], node: Node<Int, Int>) -> Row {
 fn rows_of(tree: Tree<Int, Int>) -> List<Row> {
   var rows = tree.roots().map(root => row_of([], root))
   for at, node in tree.nodes {
+    expect node.position == at
     expect node.depth == rows[at].path.size - 1 and (node.parent is none) == (node.depth == 0)
     for child in tree.children(node) {
       expect child.parent == at
@@ -250,6 +251,30 @@ fn World.random_request(self, edit rng: random.Rng) -> Request<Int> {
   Request { parent, cursor }
 }
 
+// Whether a search from this node, by the steps that README.md gives, meets a gap.
+fn leads_to_gap(tree: Tree<Int, Int>, start: Size) -> Bool {
+  var seen = Set.of([start]), stack: List<Size> = [start]
+  while stack.pop() is some(at) {
+    node = tree.nodes[at]
+    next: List<Size> = match node.status {
+      :leaf | :complete => tree.children(node).map(child => child.position)
+      :shared => [node.home else panic("a shared place has a home")]
+      :cycle => places_down_to(tree, at).filter(above => tree.nodes[above].key == node.key)
+      else => return true
+    }
+
+    for each in next {
+      if seen.add(each) { stack.push(each) }
+    }
+  }
+
+  false
+}
+
+fn expected_gaps(tree: Tree<Int, Int>) -> List<Bool> {
+  List.filled_by(tree.nodes.size, at => leads_to_gap(tree, at))
+}
+
 type Load { tree: Tree<Int, Int>, requests: List<Request<Int>> }
 
 // Mixes asking, answering what's in flight, and answering what hasn't been asked.
@@ -271,6 +296,7 @@ fn load_at_random(world: World, edit rng: random.Rng) -> Load {
     if in_flight.is_empty() or rng.below(3) < 1 + Int(is_newest_first) {
       batch = world.checked_batch(edit loader, 1 + rng.below(5), asked, answered)
       if batch.is_empty() and in_flight.is_empty() { break }
+      if rng.below(20) == 0 { expect loader.tree().gaps() == expected_gaps(loader.tree()) }
       asked.extend(batch)
       continue
     }
@@ -286,7 +312,7 @@ fn load_at_random(world: World, edit rng: random.Rng) -> Load {
     if answered.add(request) { loader.receive(request, world.reply(request)) }
   }
 
-  expect loader.is_done()
+  expect loader.is_done() and loader.tree().gaps() == expected_gaps(loader.tree())
   Load { tree: loader.tree(), requests: asked.keys() }
 }
 
@@ -330,7 +356,12 @@ test "a random tree reads the same depth first, upward and as an outline" (seed:
   for at in order {
     row = rows[at]
     expect tree.parent(tree.nodes[at])?.key == row.path.get(row.path.size - 2)
-    mark = if row.status is :leaf | :complete { "" } else { " [{row.status}]" }
+    mark = match row.status {
+      :leaf | :complete => ""
+      :shared if leads_to_gap(tree, at) => " [shared, has gaps]"
+      else => " [{row.status}]"
+    }
+
     outline.add("  ".repeat(row.path.size - 1) + "{row.value}{mark}\n")
   }
 
@@ -353,6 +384,27 @@ test "expanding each key once loses no key or link, and repeats no children" (se
 
   parents = once.nodes.filter(node => node.child_count > 0).map(node => node.key)
   expect Set.of(parents).size == parents.size
+}
+
+test "all that the source has below a node with no gaps is in the tree" (seed: u64) {
+  var rng = random.new(seed)
+  world = each(Shape.all).random_world(edit rng, each(false, true))
+  tree = load_at_random(world, edit rng).tree
+  gaps = tree.gaps()
+  shown = Set.of(tree.nodes.map(node => node.key))
+
+  // A leaf may be marked, so the search starts from the other nodes.
+  var stack = tree.nodes
+    .filter(node => not gaps[node.position] and node.status is not :leaf)
+    .map(node => node.key)
+  var seen = Set.of(stack)
+  while stack.pop() is some(key) {
+    expect world.listings[key].ending is :no_cursor | :empty_cursor
+    for item in world.listings[key].pages.flat_map(page => copy page) {
+      expect shown.has(item.key)
+      if not item.is_leaf and seen.add(item.key) { stack.push(item.key) }
+    }
+  }
 }
 
 test "the random sources reach every way that a branch can end" {

@@ -1,6 +1,8 @@
 // With `expand_once`, only a key's home gets its children.
 import batchtree { Item, Request }
-import ./helpers { Names, answer, ask, finish, keys, outline, start, start_once, statuses }
+import ./helpers {
+  Names, answer, ask, finish, keys, outline, start, start_once, statuses, without_gaps,
+}
 
 // Writes each node's home as "parent/key", or "-" if it leads to none.
 fn homes(loader: Names) -> Text {
@@ -25,7 +27,7 @@ fn diamond(key: Str) -> Text {
 test "a key with two parents is expanded under the first" {
   var loader = start_once("app")
   expect finish(edit loader, diamond) == ["app", "a b", "c", "d"]
-  expect homes(loader) == "- - - - a/c -"
+  expect homes(loader) == "- - - - a/c -" and without_gaps(loader) == keys(loader)
   expect outline(loader) == """
     app
       a
@@ -63,6 +65,7 @@ test "thirty diamonds take a node for each link" {
   batches = finish(edit loader, ladder)
   expect batches.size == 31 and batches.sum(batch => batch.words().count()) == 61
   expect loader.tree().nodes.size == 119 and statuses(loader).count(each => each is :shared) == 58
+  expect without_gaps(loader) == keys(loader)
 }
 
 test "a loop is a cycle within a branch, and shared places between branches" {
@@ -73,7 +76,7 @@ test "a loop is a cycle within a branch, and shared places between branches" {
     else => "b"
   })
 
-  expect homes(loader) == "- - - r/c /r r/b"
+  expect homes(loader) == "- - - r/c /r r/b" and without_gaps(loader) == keys(loader)
   expect outline(loader) == """
     r
       b
