@@ -3,7 +3,7 @@
 // A place is known if it's a root, or is listed by the pages that have arrived for a known place.
 // The scout finds them all, and offers the page that each is missing, until they would fill the
 // budget. It then stops for good, so it never finds many more places than the tree could hold.
-part coverage_rules, scout_rules
+part coverage_rules, key_scout, scout_rules
 
 import ./growth { Budget }
 import ./number_set { NumberSet }
@@ -30,16 +30,18 @@ type Listing<K: Key + Copy + Owned, V: Copy + Owned> {
   pager: Pager<K, V>,
   children: List<Child<K>> = [],
   places: List<Size> = [],
-  depth: Size,  // That of its shallowest place.
+  // That of its shallowest place. With `expand_once` and no depth limit, it's that of its first.
+  depth: Size,
 }
 
 type Due<K: Key + Copy + Owned> { depth: Size, request: Request<K> }
 
 pub type Scout<K: Key + Copy + Owned, V: Copy + Owned> {
   pub readonly budget: Budget,
-  places: List<Place<K>> = [],  // In the order that they became known.
+  places: List<Place<K>> = [],  // In the order that they became known. `expand_once` needs none.
   visited: Size = 0,            // The open places before this position are in their key's listing.
   listings: Map<K, Listing<K, V>> = Map(),
+  listed_count: Size,  // The roots, and the children of each listing once.
   numbering: Numbering<K> = Numbering.new(),
   due: Heap<Due<K>> = Heap(),
   pub readonly roots: ProofOnly<List<Item<K, V>>>,
@@ -55,7 +57,12 @@ pub fn Scout.new(
   claim result.budget == budget and identical(result.roots, roots)
   claim result.is_sound(replies) and result.is_caught_up(replies) and result.offered.size == 0
 
-  var scout = Scout<K, V> { budget, roots: proof_only(roots) }
+  var scout = Scout<K, V> { budget, listed_count: roots.size, roots: proof_only(roots) }
+  if budget.expand_once {
+    scout.reach(roots.map(root => child_of(root)), 0, replies)
+    return scout
+  }
+
   for number, root in roots {
     invariant scout.is_linked() and scout.places.size == number
 
@@ -110,6 +117,7 @@ pub fn Scout.note_reply(edit self, request: Request<K>, replies: Map<Request<K>,
   claim if was_caught_up { @is_caught_up(replies) }
 
   if not @has_room() or @listings.get(request.parent)?.pager.missing != request { return }
+  if @budget.expand_once { return @reach_new_children(request.parent, replies) }
 
   // A key may have very many places, so they aren't told of an empty page that isn't the last.
   has_gained = @follow(request.parent, replies)
@@ -133,7 +141,9 @@ pub fn Scout.note_reply(edit self, request: Request<K>, replies: Map<Request<K>,
   @explore(replies)
 }
 
-fn Scout.has_room(self) -> Bool { @places.size < @budget.max_nodes }
+fn Scout.has_room(self) -> Bool {
+  (if @budget.expand_once { @listed_count } else { @places.size }) < @budget.max_nodes
+}
 
 // Visits each new place, and those that this makes known.
 fn Scout.explore(edit self, replies: Map<Request<K>, Reply<K, V>>) {
@@ -206,6 +216,7 @@ fn Scout.follow(edit self, key: K, replies: Map<Request<K>, Reply<K, V>>) -> Boo
 
   edit listing = @listings[key]
   found = listing.pager.follow(key, replies)
+  @listed_count += found.size
   listing.children.append(found.map(item => child_of(item)))
   if listing.pager.missing is some(request) {
     @due.push(Due { depth: listing.depth, request }, is_shallower)

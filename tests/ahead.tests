@@ -1,6 +1,6 @@
 // Asks about places that replies have named, before they're in the tree.
 import batchtree { Budget, Loader, Reply, Request }
-import ./helpers { answer, ask, items, keys, start, statuses }
+import ./helpers { answer, ask, items, keys, outline, start, start_once, statuses, without_gaps }
 
 // Each of 20 nested folders, n0 to n19, holds the next one and a folder of 50 pages.
 fn nested_folders(request: Request<Text>) -> Reply<Text, Int> {
@@ -80,4 +80,67 @@ test "asking early reserves no room" {
   answer(edit loader, "a", "x y z")
   expect loader.is_done() and keys(loader) == "a b x y z"
   expect statuses(loader) == [:complete, :node_limit, :node_limit, :node_limit, :node_limit]
+}
+
+test "with expand_once, a shallower place makes the keys below it due after all" {
+  var loader = start_once("a b c", max_depth: 3)
+  expect ask(edit loader) == "a b c"
+  answer(edit loader, "c", "x")
+  expect ask(edit loader) == "x"
+  answer(edit loader, "x", "y")
+  expect ask(edit loader) == "y"
+  answer(edit loader, "y", "z")
+  expect ask(edit loader) == ""
+  answer(edit loader, "b", "y")
+  expect ask(edit loader) == "z"
+  answer(edit loader, "z", "w")
+  answer(edit loader, "a", "")
+  expect outline(loader) == """
+    a
+    b
+      y
+        z
+          w [depth limit]
+    c
+      x
+        y [shared, has gaps]
+
+    """
+}
+
+test "a shorter way is followed down a whole chain, and on through cached replies" {
+  var loader = start_once("slow a b", max_depth: 6)
+  expect ask(edit loader) == "slow a b"
+  for parent, child in Map.of_pairs([("b", "c"), ("c", "d"), ("d", "e"), ("e", "f"), ("f", "g")]) {
+    answer(edit loader, parent, child)
+  }
+
+  answer(edit loader, "g", "h")
+  answer(edit loader, "h", "i")
+  expect ask(edit loader) == ""
+  answer(edit loader, "a", "e")
+  expect ask(edit loader) == "i"
+}
+
+test "with expand_once, a key's children count once among the known places" {
+  var loader = start_once("a b", max_nodes: 8)
+  expect ask(edit loader) == "a b"
+  answer(edit loader, "b", "c c c")
+  expect ask(edit loader) == "c"
+  answer(edit loader, "c", "d e")
+  expect ask(edit loader).words().list().sorted() == ["d", "e"]
+  answer(edit loader, "d", "f g")
+  answer(edit loader, "a", "")
+  expect loader.is_done() and keys(loader) == "a b c c c d e f" and without_gaps(loader) == "a"
+  expect statuses(loader)
+    == [:leaf, :complete, :complete, :shared, :shared, :node_limit, :node_limit, :node_limit]
+}
+
+test "without it, they count at each place" {
+  var loader = start("a b", max_nodes: 8)
+  expect ask(edit loader) == "a b"
+  answer(edit loader, "b", "c c c")
+  expect ask(edit loader) == "c"
+  answer(edit loader, "c", "d e")
+  expect ask(edit loader) == ""
 }

@@ -9,6 +9,7 @@ table Shape | keys: Size | roots: Size | pages: Size | page_size: Size | depth: 
   paged     | 5          | 4           | 14          | 1               | 4
   wide      | 60         | 12          | 3           | 15              | 2
   deep      | 30         | 2           | 2           | 0               | 50
+  meshed    | 25         | 5           | 2           | 3               | 6
 }
 
 type Ending = no_cursor | empty_cursor | failure | back_to(Size)
@@ -206,10 +207,13 @@ fn useful_requests(
 // Returns nothing if the known places would fill the budget.
 fn World.known_requests(self, answered: Set<Request<Int>>) -> Map<Request<Int>, Size> {
   var depths = Map<Request<Int>, Size>(), known = @roots.map(root => @row([], root))
+  var expanded = Set<Int>()
   for at in 0..@budget.max_nodes {
     row = copy (known.get(at) else return depths)
     if row.status is not :loading { continue }
-    arrived = @arrived(row.path[row.path.size - 1], answered)
+    key = row.path[row.path.size - 1]
+    if @budget.expand_once and not expanded.add(key) { continue }
+    arrived = @arrived(key, answered)
     for child in arrived.children { known.push(@row(row.path, child)) }
     if known.size >= @budget.max_nodes { break }
     if arrived.missing is some(request) { _ = depths.get_or_insert(request, row.path.size - 1) }
@@ -219,7 +223,8 @@ fn World.known_requests(self, answered: Set<Request<Int>>) -> Map<Request<Int>, 
 }
 
 // Takes a batch, and checks that it has all that it should, and nothing else. The tree's own
-// requests come first, in their order. The rest may be in any order within one depth.
+// requests come first, in their order. The rest may be in any order within one depth, or with
+// `expand_once` in any order at all.
 fn World.checked_batch(
   self,
   edit loader: Loader<Int, Int>,
@@ -235,8 +240,11 @@ fn World.checked_batch(
   expect batch.first_items(useful.size) == useful.first_items(max_size)
   expect batch.size == min(max_size, useful.size + early.size) and Set.of(batch).size == batch.size
   rest = batch[min(useful.size, batch.size)..]
-  expect rest.map(request => early.get(request) else -1)
-    == early.values().sorted().first_items(rest.size)
+  expect rest.all(request => early.has(request))
+  if not @budget.expand_once {
+    expect rest.map(request => early[request]) == early.values().sorted().first_items(rest.size)
+  }
+
   batch
 }
 
