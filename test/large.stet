@@ -8,6 +8,7 @@ const slow = -2
 
 type Answer = Reply<Int, Int>
 data Unexpected { shape: Text, nodes: Size, requests: Size }
+data NoGaps { shape: Text }
 data TooSlow { shape: Text, nodes: Size }
 
 fn page(first: Int, count: Size, take next: Text? = none) -> Answer {
@@ -60,6 +61,10 @@ fn load_from(
   if not loader.is_done() or nodes != million or requests > max_requests {
     fail Unexpected { shape, nodes, requests }
   }
+
+  // The tree is full, so some branch was cut, and the last root leads to it.
+  if not loader.tree().gaps()[roots.size - 1] { fail NoGaps { shape } }
+  if Clock.monotonic() - started > time_limit { fail TooSlow { shape, nodes } }
 
   Console.print("{shape}: {requests} requests, {rounds} rounds, {Clock.monotonic() - started}")
 }
