@@ -37,7 +37,7 @@ demo/main.stet is a longer example, with pages and both limits.
 ## Loading
 | Call | What it does |
 |-|-|
-| `Loader.new(roots, budget)` | Starts a load. The roots count toward `max_nodes`, and it fails with `TooManyRoots` if they don't fit. Their depth is 0, and `max_depth` is optional. |
+| `Loader.new(roots, budget)` | Starts a load. The roots count toward `max_nodes`, and it fails with `TooManyRoots` if they don't fit. Their depth is 0, and `max_depth` and `expand_once` are optional. |
 | `next_batch(max_size)` | Returns requests, shallowest first, or none if there's nothing to ask just now. Each has a `parent` and a `cursor`, which is none for the first page. Several batches can be in flight. |
 | `receive(request, reply)` | Takes `:page(children, next_cursor)` or `:failed(reason)`, even before it was asked for. A second reply to a request fails with `AlreadyAnswered`. |
 | `is_done()` | Says whether the tree is final. Requests that are still in flight can then be dropped. |
@@ -50,7 +50,7 @@ demo/main.stet is a longer example, with pages and both limits.
 - **A loop of pages is only seen when a cursor repeats,** and the page that repeats it is shown. The first page is asked for with no cursor, so a loop back to it shows its children twice, and they count against the budget.
 
 ### What's asked for
-The tree grows level by level, but the requests don't wait for it. A place is *known* if it's a root, or is listed by the pages that have arrived for a known place, from the first page on with no gap. A marked leaf, a cycle and a place at `max_depth` list nothing and need nothing. A key counts once for each of its places.
+The tree grows level by level, but the requests don't wait for it. A place is *known* if it's a root, or is listed by the pages that have arrived for a known place, from the first page on with no gap. A marked leaf, a cycle and a place at `max_depth` list nothing and need nothing. A key counts once for each of its places. `expand_once` changes that count and the order of the early requests, as its section says.
 
 - While there are fewer known places than `max_nodes`, the first missing page of every one is due, whether or not it's in the tree yet. So one slow or long folder doesn't hold up the others.
 - After that, only nodes that are in the tree are asked about, and only if the replies so far leave room for their children.
@@ -58,7 +58,7 @@ The tree grows level by level, but the requests don't wait for it. A place is *k
 - **Some requests may be wasted.** Asking early reserves nothing. If a slow, shallower reply then takes the room, the early reply goes unused.
 
 ## Reading the tree
-A tree has `roots()`, `children(node)`, `parent(node)`, `depth_first()`, `outline(label)`, and `nodes`, which lists them level by level. A node has its `key`, `value`, `depth` and `status`. Go by the status, and not by whether it has children.
+A tree has `roots()`, `children(node)`, `parent(node)`, `home(node)`, `gaps()`, `depth_first()`, `outline(label)`, and `nodes`, which lists them level by level. A node has its `key`, `value`, `depth`, `status`, and `position` in `nodes`. Go by the status, and not by whether it has children.
 
 | Status | Meaning |
 |-|-|
@@ -66,14 +66,72 @@ A tree has `roots()`, `children(node)`, `parent(node)`, `depth_first()`, `outlin
 | `:complete` | All of its children are in the tree. |
 | `:failed(reason)` | One of its pages failed to load. |
 | `:cycle` | Its key is also an ancestor's. |
+| `:shared` | With `expand_once`, its key has its home elsewhere. |
 | `:depth_limit` | It's at `max_depth`, and may or may not have children. |
 | `:node_limit` | The tree was full before its children were known to be complete. |
 | `:repeated_cursor` | One of its pages led back to an earlier one. |
 | `:loading` | The load isn't done yet. |
 
-`status.is_unfinished()` is true for all but the first two. A key with several parents is shown in full under each, and each place counts toward `max_nodes`.
+`status.is_unfinished()` is true for all but the first two. Without `expand_once`, a key with several parents is shown in full under each, and each place counts toward `max_nodes`.
 
-A million nodes take a few seconds at most, however deep the tree is and whatever order the replies come in. The loader keeps every reply until it's dropped. Empty pages use none of the budget, but are read again at each of their key's places, so 1,000 of them for a key with 100,000 places take about six seconds.
+A million nodes take a few seconds at most, however deep or shared they are and whatever order the replies come in, and so does finding their gaps. But with both `expand_once` and `max_depth`, keys are gone over again whenever a shorter way to them turns up. The loader keeps every reply until it's dropped. Empty pages use none of the budget, but without `expand_once` they're read again at each of their key's places, so 1,000 of them for a key with 100,000 places take about six seconds.
+
+## Expanding each key once
+In a graph of dependencies, showing every key in full under each parent soon fills any budget. Set `expand_once` in the Budget, and the tree takes one node for each root and link.
+
+```stet
+import scope/batchtree { Budget, Item, Loader, Reply }
+
+fn packages(names: [Str]) -> List<Item<Text, Int>> {
+  names.map(name => Item { key: name, value: 0 })
+}
+
+// Stands in for a registry.
+fn dependencies(name: Str) -> Reply<Text, Int> {
+  match name {
+    "app" => :page(packages(["web", "db"]), none)
+    "web" | "db" => :page(packages(["log", "tls"]), none)
+    "tls" => :page(packages(["crypto"]), none)
+    "crypto" => :failed("timeout")
+    else => :page([], none)
+  }
+}
+
+fn main() {
+  var loader = Loader.new(packages(["app"]), Budget { max_nodes: 100, expand_once: true })
+  while loader.next_batch(50) is some(batch) {
+    for request in batch { loader.receive(request, dependencies(request.parent)) }
+  }
+
+  tree = loader.tree()
+  gaps = tree.gaps()
+  whole = tree.nodes.filter(node => not gaps[node.position] and tree.home(node) is none)
+  Console.print(tree.outline(node => node.key))
+  Console.print("fully known: {whole.map(node => node.key).join(", ")}")
+}
+```
+```text
+app
+  web
+    log
+    tls
+      crypto [failed: timeout]
+  db
+    log [shared]
+    tls [shared, has gaps]
+
+fully known: log
+```
+- A key's *home* is its first place that isn't a marked leaf, going level by level and left to right, roots included. Only the home gets children.
+- Any other unmarked place of that key is a `:cycle` if an ancestor has its key, and otherwise `:shared`. That holds at the depth limit, in a full tree, and whatever becomes of the home. It keeps its own value, and takes one node of the budget.
+- `tree.home(node)` goes straight from a shared place or a cycle to its home. For any other node, and without the option, it returns none.
+- **A loop that runs between branches may show only as shared places.** If the root lists b and c, and each of those lists the other, no node is a `:cycle`. So a tree with no cycles doesn't show that the source has no loops.
+- A key's children count once among the known places, if any known, unmarked place of it is above `max_depth`. A late reply may give a key a shallower place, and so make it, or keys below it, due after all. A shared place holds no room for children. The tree's own requests still come first, and the rest come in any order.
+
+## Gaps
+A shared place may lead to a failure elsewhere. `tree.gaps()` says which nodes have *gaps*, with the option on or off, during the load or after it. It goes over the whole tree, so call it once, and look up each node by `gaps[node.position]`.
+
+A node has gaps if it is, or leads to, one that's loading, failed, at either limit, or stopped by a repeated cursor. A node leads to its children, a shared place to its home, and a cycle to the ancestor with its key, through any number of steps. A loop alone is no gap. An outline marks a shared place `[shared]` or `[shared, has gaps]`.
 
 ## What's proved
 **The tree**

@@ -1,21 +1,25 @@
 #!/bin/sh
-# Puts README.md's example in a project of its own, which has to print what README.md shows, and
-# pass its proofs.
+# Puts each of README.md's examples in a project of its own, which has to print what README.md shows,
+# and pass its proofs.
 set -eu
 
 package=$PWD
-project=$(mktemp -d)
-trap 'rm -rf "$project"' EXIT
+projects=$(mktemp -d)
+trap 'rm -rf "$projects"' EXIT
 
-# Prints README.md's code block in this language.
+# Prints README.md's code block in this language that has this number.
 block() {
-  awk -v opening="\`\`\`$1" '/^```/ { is_inside = ($0 == opening); next } is_inside' "$package/README.md"
+  awk -v opening="\`\`\`$1" -v wanted="$2" \
+    '/^```/ { is_inside = ($0 == opening && ++seen == wanted); next } is_inside' "$package/README.md"
 }
 
-cd "$project"
-stet new . tool empty
-stet add "$package" scope/batchtree
-block stet > src/main.stet
-stet run src/main.stet > printed
-[ "$(cat printed)" = "$(block text)" ] || { cat printed; echo "README.md shows something else"; exit 1; }
-stet prove --thorough
+for number in 1 2; do
+  mkdir "$projects/example$number"
+  cd "$projects/example$number"
+  stet new . tool empty
+  stet add "$package" scope/batchtree
+  block stet $number > src/main.stet
+  stet run src/main.stet > printed
+  [ "$(cat printed)" = "$(block text $number)" ] || { cat printed; echo "README.md shows something else"; exit 1; }
+  stet prove --thorough
+done
