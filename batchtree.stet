@@ -69,7 +69,8 @@ pub type Loader<K: Key + Copy + Owned, V: Copy + Owned> {
   // The tree's links lead to the roots, and to the items of the pages that each node has taken.
   claim is_linked(@growth, @roots)
 
-  // A node is stopped at once if it's a marked leaf, a cycle or at the depth limit, and only then.
+  // A node is stopped at once if it's a marked leaf, a cycle, shared or at the depth limit, and
+  // only then.
   claim stops_for_cause(@growth)
 
   // No request is handed out twice.

@@ -35,7 +35,11 @@ spec fn Scout.is_on_track(self, replies: Map<Request<K>, Reply<K, V>>) -> Bool {
 
 spec fn Scout.is_explored(self) -> Bool {
   if @has_room() {
-    @visited == @places.size and @has_joined(@visited) and @has_added(@visited)
+    if @budget.expand_once {
+      @has_reached_all_but([], [], 0)
+    } else {
+      @visited == @places.size and @has_joined(@visited) and @has_added(@visited)
+    }
   }
 }
 
@@ -67,12 +71,14 @@ spec fn Scout.times_planned(self, request: Request<K>) -> Int {
 }
 
 // No known place has been overlooked. Each open place has a child for every item in its key's pages
-// so far, and if there's a page after those, it has been asked for.
+// so far, and if there's a page after those, it has been asked for. With `expand_once`, those items
+// are reached once for each key.
 pub spec fn Scout.is_covered_by(
   self,
   asked: [Request<K>],
   replies: Map<Request<K>, Reply<K, V>>,
 ) -> Bool {
+  if @budget.expand_once { return @are_keys_covered_by(asked, replies) }
   every place in @places {
     if place.is_open {
       @listings.get(place.key) is some(listing)

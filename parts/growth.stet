@@ -63,6 +63,7 @@ pub fn Growth.new(roots: [Item<K, V>], budget: Budget) -> Growth<K, V> fails Too
   for number, root in roots {
     invariant every node in growth.tree.nodes { node.depth == 0 and node.status is not :node_limit }
     invariant growth.knows_ancestors()
+    invariant growth.knows_homes()
     invariant growth.tree.nodes.size == number and growth.are_fresh(0, roots, none)
 
     growth.place(root, none, :empty)
@@ -95,6 +96,7 @@ pub fn Growth.apply(edit self, reply: Reply<K, V>) {
   @taken = proof_only(@taken_with(reply))
   prove if (old self).is_ready() { @is_in_order() }
   prove if (old self).is_ready() { @knows_ancestors() }
+  prove if (old self).is_ready() { @knows_homes() }
   prove if (old self).is_ready() { @is_accounted_for() }
   @move_on()
 }
@@ -102,6 +104,7 @@ pub fn Growth.apply(edit self, reply: Reply<K, V>) {
 // Gives the current node as many of these children as fit, and returns its new status.
 fn Growth.add_page(edit self, children: [Item<K, V>], next: Text?) -> Status {
   claim @budget == old @budget and @current == old @current
+  claim if (old self).knows_homes() { @knows_homes() }
   claim if (old self).is_ready() {
     @is_in_order()
       and @knows_ancestors()
@@ -120,6 +123,7 @@ fn Growth.add_page(edit self, children: [Item<K, V>], next: Text?) -> Status {
   for number, child in children.first_items(room) {
     invariant @tree.nodes.size == old @tree.nodes.size + number
     invariant if (old self).is_ready() { @knows_ancestors() }
+    invariant if (old self).knows_homes() { @knows_homes() }
     invariant if (old self).is_ready() { @has_added(old self, children) }
 
     @place(child, @current, above)
@@ -142,6 +146,8 @@ fn Growth.place(edit self, item: Item<K, V>, parent: Size?, above: NumberSet) {
       and (old @numbering).stands_for(above, (old self).keys_down_to(parent)) {
     @knows_ancestors()
   }
+
+  claim if (old self).knows_homes() { @knows_homes() }
 
   var depth: Size = 0
   if parent is some(at) {
@@ -189,6 +195,7 @@ fn Growth.keys_above_children(edit self) -> NumberSet {
 fn Growth.move_on(edit self) {
   claim if (old self).is_in_order()
       and (old self).knows_ancestors()
+      and (old self).knows_homes()
       and (old self).is_accounted_for() {
     @is_sound()
   }

@@ -5,6 +5,7 @@ part of growth
 pub spec fn Growth.is_sound(self) -> Bool {
   @is_in_order()
     and @knows_ancestors()
+    and @knows_homes()
     and @is_accounted_for()
     and (@current == @tree.nodes.size
       or (@is_open(@current) and @tree.nodes.size < @budget.max_nodes))
@@ -117,11 +118,30 @@ spec fn Growth.knows_ancestors(self) -> Bool {
   }
 }
 
+// `homes` has each key's first unmarked node, and the key's other unmarked nodes lead there.
+spec fn Growth.knows_homes(self) -> Bool {
+  @origins.size == @tree.nodes.size
+    and (every key: K {
+      if @homes.get(key) is some(at) {
+        @tree.nodes.get(at)?.key == key and not @origins[at].is_leaf
+      }
+    })
+    and every at, node in @tree.nodes {
+      node.position == at
+        and if @budget.expand_once and not @origins[at].is_leaf {
+          (node.home else -1) < at and @homes.get(node.key) == (node.home else at)
+        } else {
+          node.home is none
+        }
+    }
+}
+
 // The status that a node has before any reply, and before the tree is full.
 pub spec fn Growth.first_status(self, at: Int) -> Status {
   node = @tree.nodes.get(at) else return :loading
   if @origins.get(at) is some(item) and item.is_leaf { return :leaf }
   if @ancestors.get(at) is some(keys) and keys.has(node.key) { return :cycle }
+  if node.home is not none { return :shared }
   if node.depth == @budget.max_depth { :depth_limit } else { :loading }
 }
 
@@ -206,6 +226,7 @@ pub spec fn Growth.has_grown(self, before: Growth<K, V>, children: [Item<K, V>])
         and identical(node.value, was.value)
         and node.depth == was.depth
         and node.parent == was.parent
+        and node.home == was.home
         and node.child_count == was.child_count + added
         and node.first_child == (if was.child_count == 0 < added { size } else { was.first_child })
         and identical(@origins[at], before.origins[at])
@@ -239,7 +260,8 @@ pub spec fn Growth.has_taken(self, before: Growth<K, V>, reply: Reply<K, V>) -> 
   @has_grown(before, items_of(reply)) and every at, was in before.tree.nodes {
     status = @tree.nodes[at].status
     if at == before.current {
-      identical(@taken[at], before.taken[at] + [reply]) and status is not (:cycle | :depth_limit)
+      identical(@taken[at], before.taken[at] + [reply])
+        and status is not (:cycle | :shared | :depth_limit)
     } else {
       identical(@taken[at], before.taken[at]) and is_kept_or_cut(was.status, status)
     }

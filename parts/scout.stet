@@ -3,7 +3,7 @@
 // A place is known if it's a root, or is listed by the pages that have arrived for a known place.
 // The scout finds them all, and offers the page that each is missing, until they would fill the
 // budget. It then stops for good, so it never finds many more places than the tree could hold.
-part coverage_rules, key_scout, scout_rules
+part coverage_rules, key_rules, key_scout, scout_rules
 
 import ./growth { Budget }
 import ./number_set { NumberSet }
@@ -147,6 +147,8 @@ fn Scout.has_room(self) -> Bool {
 
 // Visits each new place, and those that this makes known.
 fn Scout.explore(edit self, replies: Map<Request<K>, Reply<K, V>>) {
+  require not @budget.expand_once
+
   spec was_sound = (old self).is_sound(replies)
   spec was_on_track = was_sound and (old self).is_on_track(replies)
 
@@ -169,6 +171,8 @@ fn Scout.explore(edit self, replies: Map<Request<K>, Reply<K, V>>) {
 
 // Adds an open place to its key's listing. The key's missing page is due at its shallowest depth.
 fn Scout.join_listing(edit self, at: Size, replies: Map<Request<K>, Reply<K, V>>) {
+  require not @budget.expand_once
+
   claim if (old self).is_sound(replies) and old @places.get(at)?.is_open == true {
     @is_sound(replies)
   }
@@ -214,6 +218,9 @@ fn Scout.follow(edit self, key: K, replies: Map<Request<K>, Reply<K, V>>) -> Boo
       }
   }
 
+  claim @has_followed(old self, key)
+  claim if (old self).is_counted() { @is_counted() }
+
   edit listing = @listings[key]
   found = listing.pager.follow(key, replies)
   @listed_count += found.size
@@ -227,6 +234,8 @@ fn Scout.follow(edit self, key: K, replies: Map<Request<K>, Reply<K, V>>) -> Boo
 
 // Gives an open place the children that its key has gained since it last had any.
 fn Scout.add_children(edit self, at: Size) {
+  require not @budget.expand_once
+
   spec was_ready = (old self).is_linked()
     and old @roots.size <= old @places.size
     and old @places.get(at)?.is_open == true

@@ -12,10 +12,13 @@ spec type Origin<K: Key + Copy + Owned> {
 
 // What holds between one call and the next.
 pub spec fn Scout.is_sound(self, replies: Map<Request<K>, Reply<K, V>>) -> Bool {
-  @is_linked()
-    and @has_true_listings(replies)
+  @has_true_listings(replies)
     and @has_true_queue(replies)
-    and @roots.size <= @places.size
+    and if @budget.expand_once {
+      @has_true_keys()
+    } else {
+      @is_linked() and @roots.size <= @places.size
+    }
 }
 
 // There's room for all that's known, an open place has this key, and this is the first of its pages
@@ -27,14 +30,19 @@ pub spec fn Scout.is_wanted(
 ) -> Bool {
   @known_count() < @budget.max_nodes
     and @listings.get(request.parent) is some(listing)
-    and listing.places.first() is some(at)
-    and @is_open(at, request.parent)
+    and (if @budget.expand_once {
+      @is_above_limit(listing.depth) and @is_known(request.parent, listing.depth)
+    } else {
+      listing.places.first() is some(at) and @is_open(at, request.parent)
+    })
     and is_all_so_far(listing.pager.pages, request.parent, replies)
     and goes_on(listing.pager.pages)
     and request.cursor == cursor_after(listing.pager.pages)
 }
 
-pub spec fn Scout.known_count(self) -> Int { @places.size }
+pub spec fn Scout.known_count(self) -> Int {
+  if @budget.expand_once { @listed_count } else { @places.size }
+}
 
 pub spec fn Scout.work_left(self) -> Int { @due.size }
 

@@ -1,7 +1,8 @@
 // Proves that an unfinished branch gives the true reason why it stopped.
 part of batchtree
 
-// A leaf mark comes first, then a cycle, and then the depth limit. Each of them ends its branch.
+// A leaf mark comes first, then a cycle, then a shared place, and then the depth limit. Each of
+// them ends its branch.
 pub proof fn early_stops_are_true<K: Key + Copy + Owned, V: Copy + Owned>(
   loader: Loader<K, V>,
   at: Size,
@@ -11,13 +12,17 @@ pub proof fn early_stops_are_true<K: Key + Copy + Owned, V: Copy + Owned>(
   spec node = loader.tree().nodes[at]
   spec is_marked = is_marked_leaf(loader, at)
   spec is_own_ancestor = keys_above(loader.tree().nodes, at).has(node.key)
+  spec is_repeat = is_away_from_home(loader, at)
   spec is_deepest = node.depth == loader.growth.budget.max_depth
 
   claim if is_marked { node.status is :leaf }
   claim (node.status is :cycle) == (is_own_ancestor and not is_marked)
-  claim (node.status is :depth_limit) == (is_deepest and not is_own_ancestor and not is_marked)
-  claim if is_marked or is_own_ancestor or is_deepest { node.child_count == 0 }
+  claim (node.status is :shared) == (is_repeat and not is_own_ancestor)
+  claim (node.status is :depth_limit)
+    == (is_deepest and not is_repeat and not is_own_ancestor and not is_marked)
+  claim if is_marked or is_own_ancestor or is_repeat or is_deepest { node.child_count == 0 }
 
+  repeats_have_homes(loader, at)
   ancestors_are_above(loader.growth, at)
 }
 
@@ -91,13 +96,55 @@ pub proof fn has_taken_all<K: Key + Copy + Owned, V: Copy + Owned>(loader: Loade
   early_stops_are_true(loader, at)
 }
 
-// A node's pages are wanted unless it's a marked leaf, its own ancestor, or at the depth limit.
+// A node's pages are wanted unless it's a marked leaf, its own ancestor, away from its key's home,
+// or at the depth limit.
 spec fn is_opened<K: Key + Copy + Owned, V: Copy + Owned>(loader: Loader<K, V>, at: Size) -> Bool {
   nodes = loader.growth.tree.nodes
   nodes.get(at) is some(node)
     and not is_marked_leaf(loader, at)
     and not keys_above(nodes, at).has(node.key)
+    and not is_away_from_home(loader, at)
     and node.depth != loader.growth.budget.max_depth
+}
+
+// With `expand_once`, this node is unmarked, and so is an earlier one with its key.
+spec fn is_away_from_home<K: Key + Copy + Owned, V: Copy + Owned>(
+  loader: Loader<K, V>,
+  at: Size,
+) -> Bool {
+  node = loader.growth.tree.nodes.get(at) else return false
+  loader.growth.budget.expand_once
+    and not is_marked_leaf(loader, at)
+    and any earlier in 0..at { is_place_of(loader, earlier, node.key) }
+}
+
+// This node has this key, and isn't a marked leaf.
+spec fn is_place_of<K: Key + Copy + Owned, V: Copy + Owned>(
+  loader: Loader<K, V>,
+  at: Size,
+  key: K,
+) -> Bool {
+  loader.growth.tree.nodes.get(at)?.key == key and not is_marked_leaf(loader, at)
+}
+
+proof fn repeats_have_homes<K: Key + Copy + Owned, V: Copy + Owned>(
+  loader: Loader<K, V>,
+  at: Size,
+) {
+  require at < loader.tree().nodes.size
+
+  spec node = loader.tree().nodes[at]
+
+  claim (node.home is not none) == is_away_from_home(loader, at)
+
+  marks_are_kept(loader)
+  if node.home is some(home) { prove is_place_of(loader, home, node.key) }
+}
+
+proof fn marks_are_kept<K: Key + Copy + Owned, V: Copy + Owned>(loader: Loader<K, V>) {
+  claim every at in 0..loader.tree().nodes.size {
+    is_marked_leaf(loader, at) == loader.growth.origins[at].is_leaf
+  }
 }
 
 // The keys that are met by following a node's `parent` links, from the root down.
@@ -138,7 +185,7 @@ proof fn still_stops_for_cause<K: Key + Copy + Owned, V: Copy + Owned>(
 spec fn stops_for_cause<K: Key + Copy + Owned, V: Copy + Owned>(grown: Growth<K, V>) -> Bool {
   grown.taken.size == grown.tree.nodes.size and every at, node in grown.tree.nodes {
     if grown.first_status(at) is :loading {
-      node.status is not (:cycle | :depth_limit)
+      node.status is not (:cycle | :shared | :depth_limit)
     } else {
       node.status == grown.first_status(at) and grown.taken[at].size == 0
     }
