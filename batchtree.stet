@@ -5,7 +5,7 @@
 
 pub module
 
-part proofs/children, proofs/leaves, proofs/order, proofs/reasons, proofs/requests
+part proofs/children, proofs/homes, proofs/leaves, proofs/order, proofs/reasons, proofs/requests
 
 import ./parts/growth { Growth, children_before, shows }
 import ./parts/paging {
