@@ -5,7 +5,13 @@
 
 pub module
 
-part proofs/children, proofs/homes, proofs/leaves, proofs/order, proofs/reasons, proofs/requests
+part proofs/children
+part proofs/gaps
+part proofs/homes
+part proofs/leaves
+part proofs/order
+part proofs/reasons
+part proofs/requests
 
 import ./parts/growth { Growth, children_before, shows }
 import ./parts/paging {

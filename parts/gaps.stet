@@ -5,6 +5,14 @@ part of tree
 // or stopped by a repeated cursor. A node leads to its children, a shared place to its home, and a
 // cycle to the ancestor with its key. This goes over the whole tree, so call it once for all nodes.
 pub fn Tree.gaps(self) -> List<Bool> {
+  claim result.size == @nodes.size
+  claim if @has_true_positions() { @has_spread(result) }
+
+  // A node only has gaps if the rules force it to, so a loop alone is none.
+  claim every other: List<Bool> {
+    if @has_true_positions() and @is_closed(other) { is_within(result, other) }
+  }
+
   referrers = @referrers()
   var gaps = @nodes.map(node => node.status.is_gap())
   var pending = List<Size>()
@@ -15,9 +23,20 @@ pub fn Tree.gaps(self) -> List<Bool> {
   // Each gap spreads backward, so a loop that leads to none is never entered.
   while pending.pop() is some(at) {
     decreases pending.size + gaps.count(has_gaps => not has_gaps)
+    invariant gaps.size == @nodes.size and every waiting in pending { gaps.get(waiting) == true }
+    invariant @has_spread_by(referrers, gaps, pending)
+    invariant every other: List<Bool> {
+      if @has_true_positions() and @is_closed(other) { is_within(gaps, other) }
+    }
 
     if @nodes[at].parent is some(parent) { mark(edit gaps, edit pending, parent) }
-    for referrer in referrers[at] { mark(edit gaps, edit pending, referrer) }
+    for number, referrer in referrers[at] {
+      invariant @has_spread_by(referrers, gaps, pending + [at])
+      invariant if @nodes[at].parent is some(parent) { gaps.get(parent) == true }
+      invariant every done in referrers[at][..number] { gaps.get(done) == true }
+
+      mark(edit gaps, edit pending, referrer)
+    }
   }
 
   gaps
@@ -36,6 +55,19 @@ fn mark(edit gaps: List<Bool>, edit pending: List<Size>, at: Size) {
 
 // Returns, for each node, the positions of the shared places and cycles that lead to it.
 fn Tree.referrers(self) -> List<List<Size>> {
+  claim result.size == @nodes.size
+  claim every at, node in @nodes {
+    if node.status is :shared | :cycle {
+      any target in 0..result.size { result[target].has(at) }
+    }
+  }
+
+  claim if @has_true_positions() {
+    every target in 0..result.size {
+      every at in result[target] { @may_refer(at, target) }
+    }
+  }
+
   ancestors = @repeated_ancestors()
   var referrers = List.filled(@nodes.size, List<Size>())
   for at, node in @nodes {
@@ -51,8 +83,19 @@ fn Tree.referrers(self) -> List<List<Size>> {
 // Returns, for each cycle, the position of the ancestor with its key. No node under that ancestor
 // has children with the same key, so it's the latest such parent on a walk of the tree.
 fn Tree.repeated_ancestors(self) -> List<Size?> {
+  claim result.size == @nodes.size
+  claim if @has_true_positions() { @are_parents_by_key(result) }
+
   var ancestors = List<Size?>.filled(@nodes.size, none), latest = Map<K, Size>()
   for node in @depth_first() {
+    invariant if @has_true_positions() {
+      every key: K {
+        if latest.get(key) is some(above) { @is_parent_with(above, key) }
+      }
+    }
+
+    invariant if @has_true_positions() { @are_parents_by_key(ancestors) }
+
     if node.child_count > 0 { latest[node.key] = node.position }
     if node.status is :cycle { ancestors[node.position] = latest.get(node.key) }
   }

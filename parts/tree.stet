@@ -1,5 +1,5 @@
 // The tree that a load produces. It's stored flat, so no depth can overflow the stack.
-part gaps
+part gap_rules, gaps
 
 // Says whether all of a node's children are in the tree, and if not, why.
 pub type Status =
@@ -75,6 +75,10 @@ pub fn Tree.home(self, node: Node<K, V>) -> read Node<K, V>? {
 
 // Returns every node in the order of an outline, where each is followed by all that's under it.
 pub fn Tree.depth_first(self) -> List<read Node<K, V>> {
+  claim if @has_true_positions() {
+    every node in result { @holds(node) }
+  }
+
   var ordered = List<read Node<K, V>>(), stack = List<read Node<K, V>>()
   for root in reverse @roots() { stack.push(root) }
   while stack.pop() is some(node) {
