@@ -9,6 +9,7 @@ part proofs/children
 part proofs/gaps
 part proofs/homes
 part proofs/leaves
+part proofs/links
 part proofs/order
 part proofs/reasons
 part proofs/requests
