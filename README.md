@@ -38,7 +38,7 @@ demo/main.stet is a longer example, with pages and both limits.
 | Call | What it does |
 |-|-|
 | `Loader.new(roots, budget)` | Starts a load. The roots count toward `max_nodes`, and it fails with `TooManyRoots` if they don't fit. Their depth is 0, and `max_depth` and `expand_once` are optional. |
-| `next_batch(max_size)` | Returns requests, shallowest first, or none if there's nothing to ask just now. Each has a `parent` and a `cursor`, which is none for the first page. Several batches can be in flight. |
+| `next_batch(max_size)` | Returns requests, in the order given below, or none if there's nothing to ask just now. Each has a `parent` and a `cursor`, which is none for the first page. Several batches can be in flight. |
 | `receive(request, reply)` | Takes `:page(children, next_cursor)` or `:failed(reason)`, even before it was asked for. A second reply to a request fails with `AlreadyAnswered`. |
 | `is_done()` | Says whether the tree is final. Requests that are still in flight can then be dropped. |
 | `tree()` | Returns the tree so far. |
@@ -134,18 +134,26 @@ A shared place may lead to a failure elsewhere. `tree.gaps()` says which nodes h
 A node has gaps if it is, or leads to, one that's loading, failed, at either limit, or stopped by a repeated cursor. A node leads to its children, a shared place to its home, and a cycle to the ancestor with its key, through any number of steps. A loop alone is no gap. An outline marks a shared place `[shared]` or `[shared, has gaps]`.
 
 ## What's proved
+This holds with `expand_once` on or off.
+
 **The tree**
 - Two loads with the same roots, budget and replies have the same tree, whatever order the replies came in and however they were batched, so what was asked for early makes no difference. If both are done, it doesn't matter that one had replies which the other didn't.
 - `roots()` has your roots' keys and values, in order. `children(node)` has those of its own key's pages, in order, from the first child on and with no gaps. The tree has no other nodes, and `parent(node)` and `depth` agree with these links.
 - The tree never has more than `max_nodes` nodes, or one deeper than `max_depth`.
-- Shallower nodes come first. A node has all the children that its key's pages gave if anything in the tree is deeper than they are, or if the load is done with room to spare. That holds whatever its status says, unless its place was marked `is_leaf`, its key is an ancestor's, or it's at `max_depth`.
+- Shallower nodes come first. A node has all the children that its key's pages gave if anything in the tree is deeper than they are, or if the load is done with room to spare. That holds whatever its status says, unless its place was marked `is_leaf`, its key is an ancestor's, it's shared, or it's at `max_depth`.
+- With `expand_once`, only a key's home has children. `home(node)` gives that home for a shared place or a cycle, and nothing for any other node.
+- If two loads have the same roots and `max_depth`, no request had a different reply in each, and both are done with room to spare, they have the same keys and parent-to-child pairs of keys, whichever has `expand_once`.
 
 **The statuses**
 - A node is only `:leaf` or `:complete` if its key's last page has arrived, no page before that failed, and it has all of their children. It's then a leaf just if there were none. The one exception is a place whose own Item was marked `is_leaf`, which is always a leaf. A mark on the same key elsewhere excuses nothing.
-- Any unmarked node is `:cycle` exactly when an ancestor has its key, and otherwise `:depth_limit` exactly when it's at `max_depth`. Neither has children.
+- Any unmarked node is `:cycle` exactly when an ancestor has its key. Otherwise it's `:shared` exactly when `expand_once` is on and an earlier unmarked node has its key, and failing that `:depth_limit` exactly when it's at `max_depth`. None of these has children.
 - A node is only `:failed(reason)` if its key's pages led to a failure with that reason, and only `:repeated_cursor` if two of them gave the same cursor. Both have all the children that came up to there.
 - A node is only `:node_limit` if it lacks a child or has a page that wasn't opened, and the tree is full and has nothing deeper than its children would be.
 - `is_done()` is true exactly when no node is `:loading`.
+
+**The gaps**
+- If an unmarked node has no gaps, its key's last page has arrived, and every item in those pages has a place in the tree that has no gaps either. So nothing is missing all the way down, short of what's under marked leaves.
+- With `expand_once`, a node has gaps exactly when it is or leads to one that's loading, failed, at a limit or stopped by a repeated cursor. Without it, the proof only shows that a cycle leads to some node that has its key and some children. That this is its ancestor is only tested.
 
 **The requests**
 - No request is handed out twice, or after its reply has come. A batch has from one to `max_size` requests.
@@ -157,17 +165,18 @@ A node has gaps if it is, or leads to, one that's loading, failed, at either lim
 
 **Where the proofs stop**
 - They're for Int keys, with Int and Text values. With Text keys the same code runs, but there are only example tests.
-- They're about calls that return. Indexes and sums that aren't proved safe are checked at run time, including those in `roots()` and `children(node)`. That none of those checks panics is only tested.
-- They're about a node's `status`. That `is_unfinished()` and `outline(label)` report it correctly is only tested.
+- They're about calls that return. Indexes and sums that aren't proved safe are checked at run time, including those in `roots()`, `children(node)` and `gaps()`. That none of those checks panics, and that `gaps()` ends, is only tested.
+- They're about a node's `status` and `gaps()`. That `is_unfinished()` and `outline(label)` report them correctly is only tested.
 - They don't bound the number of requests. A source that sends empty pages with new cursors forever will keep you fetching, until you report a failure.
 
 ## What's only tested
-Thousands of random loads are compared with a plain model. Their sources are tangled, wide, deep or have up to 14 pages for a key, with loops of cursors back to any page. Some loads start from cached replies, and some leave their oldest requests waiting. Beyond what's proved, they check that:
+Thousands of random loads are compared with a plain model, with `expand_once` on and off. Their sources are tangled, meshed, wide, deep or have up to 14 pages for a key, with loops of cursors back to any page. Some loads start from cached replies, and some leave their oldest requests waiting. Beyond what's proved, they check that:
 - the last of the node budget goes from left to right among nodes of one depth, and a full tree opens no more pages
-- each batch has the tree's own requests first, and then the rest by depth
+- each batch has the tree's own requests first, and then the rest, which without `expand_once` are by depth
 - once the known places would fill the budget, a batch is as full of the tree's own requests as it can be, and has no others
 - an empty cursor and no cursor give the same requests
 - no request is handed out once the replies so far show that there's no room for it
 - `depth_first()` and `outline(label)` list every node, in order, and the outline marks just the unfinished ones
+- `gaps()` agrees with a search from each node, during the load and after it
 
-Speed is only tested too: test/large.stet loads a million nodes in twelve shapes, each with and without a root that's answered last, and test/deep.stet times random sources that are tens of thousands of levels deep. test/importer.sh runs the example above in a project of its own.
+Speed is only tested too: test/large.stet loads a million nodes in twelve shapes, each with and without a root that's answered last, test/shared.stet loads four more with `expand_once` in three orders of replies, and both find their gaps. test/deep.stet times random sources that are tens of thousands of levels deep. test/importer.sh runs each example above in a project of its own.

@@ -135,7 +135,8 @@ pub fn Loader.new(roots: [Item<K, V>], budget: Budget) -> Loader<K, V> fails Too
 // batches can be in flight. Returns none if the load is done, or is waiting for replies.
 //
 // While the budget has room for every place that the replies have named, this asks about those that
-// aren't in the tree yet too. A slow, shallower reply may then take their room.
+// aren't in the tree yet too. A slow, shallower reply may then take their room. With
+// `expand_once`, those come last in any order.
 pub fn Loader.next_batch(edit self, max_size: BatchSize) -> List<Request<K>>? {
   claim terminates
   claim identical(@replies, old @replies) and identical(@growth, old @growth)

@@ -1,6 +1,6 @@
 #!/bin/sh
-# Puts each of README.md's examples in a project of its own, which has to print what README.md shows,
-# and pass its proofs.
+# Puts each of README.md's examples in a project of its own, which has to print what README.md
+# shows, and pass its proofs.
 set -eu
 
 package=$PWD
