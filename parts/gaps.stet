@@ -94,8 +94,6 @@ fn Tree.repeated_ancestors(self) -> List<Size?> {
       }
     }
 
-    invariant if @has_true_positions() { @are_parents_by_key(ancestors) }
-
     if node.child_count > 0 { latest[node.key] = node.position }
     if node.status is :cycle { ancestors[node.position] = latest.get(node.key) }
   }

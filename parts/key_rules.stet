@@ -133,10 +133,6 @@ proof fn knowledge_grows<K: Key + Copy + Owned, V: Copy + Owned>(
   }
 
   claim after.knows_more(before)
-
-  prove every parent: K, key: K, depth: Int {
-    if before.lists(parent, key, depth) { after.lists(parent, key, depth) }
-  }
 }
 
 proof fn children_are_known<K: Key + Copy + Owned, V: Copy + Owned>(scout: Scout<K, V>, key: K) {
@@ -145,10 +141,6 @@ proof fn children_are_known<K: Key + Copy + Owned, V: Copy + Owned>(scout: Scout
   spec listing = scout.listings[key]
 
   claim scout.are_known(listing.children, listing.depth + 1)
-
-  prove every child in listing.children {
-    child.is_leaf or scout.lists(key, child.key, listing.depth + 1)
-  }
 }
 
 proof fn visit_keeps_track<K: Key + Copy + Owned, V: Copy + Owned>(

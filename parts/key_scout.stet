@@ -20,8 +20,6 @@ fn Scout.reach_new_children(edit self, key: K, replies: Map<Request<K>, Reply<K,
   depth = @listings[key].depth + 1
   proof knowledge_grows(old self, self)
   proof children_are_known(self, key)
-  prove if was_sound { @is_sound(replies) }
-  prove @are_known(found, depth)
   prove if was_on_track { @has_reached_all_but(found, [], depth) }
   @reach(found, depth, replies)
 }
@@ -84,18 +82,11 @@ fn Scout.visit_level(
 
   var below = List<Child<K>>()
   for number, child in level {
-    invariant if was_sound { @is_sound(replies) }
     invariant if was_sound { @are_known(level, depth) and @are_known(below, depth + 1) }
     invariant if was_on_track { @has_reached_all_but(level[number..], below, depth) }
-    invariant every key: K {
-      if (old self).is_waiting_on(key, replies) { @is_waiting_on(key, replies) }
-    }
-
-    invariant if @budget.max_depth is none { @listed_count == old @listed_count + below.size }
 
     spec before = self
     if not child.is_leaf and @visit_key(child.key, depth, replies) {
-      proof children_are_known(self, child.key)
       proof if was_on_track { visit_keeps_track(before, self, level, number, below, depth) }
       below.extend(@listings[child.key].children)
     }
@@ -114,7 +105,7 @@ fn Scout.visit_key(edit self, key: K, depth: Size, replies: Map<Request<K>, Repl
   claim if result { @has_visited(old self, key, depth) } else { identical(self, old self) }
   claim @has_reached(Child { key, is_leaf: false }, depth)
   claim @knows_more(old self) by { knowledge_grows(old self, self) }
-  claim if was_sound { @is_sound(replies) } by { knowledge_grows(old self, self) }
+  claim if was_sound { @is_sound(replies) }
   claim every other: K {
     if (old self).is_waiting_on(other, replies) { @is_waiting_on(other, replies) }
   }

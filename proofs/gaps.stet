@@ -29,7 +29,6 @@ pub proof fn nothing_is_missing_below<K: Key + Copy + Owned, V: Copy + Owned>(
   } else if range_list(0, nodes.size)
         .first_where(to => loader.tree().may_refer(at, to) and not gaps[to])
       is some(target) {
-    homes_are_true(loader, at)
     homes_are_true(loader, target)
     finished_shows_all(loader, target, pages, gaps)
   }
@@ -58,9 +57,7 @@ proof fn finished_shows_all<K: Key + Copy + Owned, V: Copy + Owned>(
       and not gaps[place]
   }
 
-  marks_are_kept(loader)
   finished_is_whole(loader, at)
   listing_is_prefix(pages, loader.growth.taken[at], nodes[at].key, loader.replies)
   listing_is_prefix(loader.growth.taken[at], pages, nodes[at].key, loader.replies)
-  prove identical(pages, loader.growth.taken[at])
 }

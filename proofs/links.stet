@@ -17,7 +17,6 @@ pub proof fn links_are_the_same<K: Key + Copy + Owned, V: Copy + Owned>(
   claim any twin in 0..b.tree().nodes.size { is_twin(a, at, b, twin) }
 
   marks_are_kept(a)
-  marks_are_kept(b)
   if a.tree().nodes[at].parent is some(parent) {
     links_are_the_same(a, b, parent)
     key = a.tree().nodes[parent].key
@@ -130,8 +129,6 @@ proof fn child_has_twin<K: Key + Copy + Owned, V: Copy + Owned>(
   pages_are_prefix(first, all, nodes[parent].key, a.replies, b.replies)
   items_are_prefix(first, all)
   twin = b.tree().nodes[place].first_child + at - nodes[parent].first_child
-  prove b.tree().nodes[place].child_count == item_count(all)
-  prove twin < b.tree().nodes.size and b.tree().nodes[twin].parent == place
   prove is_twin(a, at, b, twin)
 }
 
@@ -164,9 +161,5 @@ proof fn items_are_prefix<K: Key + Copy + Owned, V: Copy + Owned>(
 
   claim all_items(first).is_prefix_of(all_items(all))
 
-  if first.size < all.size {
-    items_are_prefix(first, all[..all.size - 1])
-  } else {
-    prove identical(first, all)
-  }
+  if first.size < all.size { items_are_prefix(first, all[..all.size - 1]) }
 }

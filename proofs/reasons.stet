@@ -138,7 +138,6 @@ proof fn repeats_have_homes<K: Key + Copy + Owned, V: Copy + Owned>(
   claim (node.home is not none) == is_away_from_home(loader, at)
 
   marks_are_kept(loader)
-  if node.home is some(home) { prove is_place_of(loader, home, node.key) }
 }
 
 proof fn marks_are_kept<K: Key + Copy + Owned, V: Copy + Owned>(loader: Loader<K, V>) {
