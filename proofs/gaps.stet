@@ -29,6 +29,8 @@ pub proof fn nothing_is_missing_below<K: Key + Copy + Owned, V: Copy + Owned>(
   } else if range_list(0, nodes.size)
         .first_where(to => loader.tree().may_refer(at, to) and not gaps[to])
       is some(target) {
+    // It leads to an unmarked place of its key that has no gaps, and so is finished.
+    homes_are_true(loader, at)
     homes_are_true(loader, target)
     finished_shows_all(loader, target, pages, gaps)
   }
