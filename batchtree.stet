@@ -1,7 +1,7 @@
 // Grows a tree from a remote source, by telling its caller which children to fetch together.
 //
 // A Loader does no fetching of its own. Take batches from `next_batch`, and give each reply to
-// `receive`, in any order, until `is_done`. Then read `tree`.
+// `receive`, in any order, until `is_done`. Then read `tree`, and to get more, call `raise_limits`.
 
 pub module
 
@@ -14,7 +14,7 @@ part proofs/order
 part proofs/reasons
 part proofs/requests
 
-import ./parts/growth { Growth, children_before, shows }
+import ./parts/growth { Growth, children_before, covers, shows }
 import ./parts/paging {
   all_items, goes_on, has_no_empty_cursor, is_all_so_far, is_ended, is_listing, is_looped,
   is_once_round, item_count, items_of, listing_is_bounded, listing_is_prefix, listings_agree,
@@ -44,6 +44,16 @@ AlreadyAnswered is Shown {
   fn text(self) -> Text { "that request already has a reply" }
 }
 
+// A lower limit could take nodes out of the tree. These are the limits that the load still has.
+pub data LimitLowered { max_nodes: Size, max_depth: Size? }
+
+LimitLowered is Shown {
+  fn text(self) -> Text {
+    depth = if @max_depth is some(depth) { "max_depth is {depth}" } else { "there's no max_depth" }
+    "a limit can't be lowered: max_nodes is {@max_nodes}, and {depth}"
+  }
+}
+
 // One load of one tree. K is the type of the source's keys, and V is what the caller keeps in a
 // node.
 pub type Loader<K: Key + Copy + Owned, V: Copy + Owned> {
@@ -54,14 +64,13 @@ pub type Loader<K: Key + Copy + Owned, V: Copy + Owned> {
   in_flight: Set<Request<K>>,
   // Replies wait here for their turn, and stay in case their key comes up again.
   replies: Map<Request<K>, Reply<K, V>>,
-  roots: ProofOnly<List<Item<K, V>>>,
-  history: ProofOnly<List<Growth<K, V>>>,  // Each state that `growth` has been in.
+  roots: List<Item<K, V>>,
+  history: ProofOnly<List<Growth<K, V>>>,  // Each state that `growth` has been in, with its budget.
   asked: ProofOnly<List<Request<K>>>,      // All that `next_batch` has returned.
 }
   claim @growth.is_sound()
-  claim every method {
-    @growth.budget == old @growth.budget and identical(@roots, old @roots)
-  }
+  claim every method { identical(@roots, old @roots) }
+  claim every method except [raise_limits] { @growth.budget == old @growth.budget }
 
   // The tree comes from the roots and the replies alone, and has gone as far as they allow.
   claim is_history(@history, @roots, @replies, @growth)
@@ -125,7 +134,7 @@ pub fn Loader.new(roots: [Item<K, V>], budget: Budget) -> Loader<K, V> fails Too
     scout: Scout.new(roots, budget, replies),
     in_flight: Set(),
     replies,
-    roots: proof_only(roots),
+    roots,
     history: proof_only([first]),
     asked: proof_only([]),
   }
@@ -268,7 +277,34 @@ pub fn Loader.receive(edit self, request: Request<K>, take reply: Reply<K, V>)
   }
 }
 
-// Whether the tree is final. Any requests that are still in flight can then be dropped.
+// Lets the load go on with these limits, where a `max_depth` of none is no limit. Neither may be
+// lower than it was. The tree grows at once as far as the replies so far allow, which takes about
+// as long as loading it from them would. Requests that are in flight still need their replies.
+pub fn Loader.raise_limits(edit self, max_nodes: Size, max_depth: Size?) fails LimitLowered {
+  was = copy @growth.budget
+  budget = Budget { ..was, max_nodes, max_depth }
+  if not covers(budget, was) {
+    fail LimitLowered { max_nodes: was.max_nodes, max_depth: was.max_depth }
+  }
+
+  if budget == was { return }
+
+  // The tree comes from the roots and the replies alone, so it's grown again from those, and the
+  // nodes that it had come out where they were.
+  @growth = Growth.new(@roots, budget) catch _ { panic("the roots fit a smaller budget") }
+  @history = proof_only([@growth])
+  while @growth.needs() is some(needed) and @replies.get(needed) is some(next) {
+    @growth.apply(next)
+    @history = proof_only(@history + [@growth])
+  }
+
+  // These two have given up on what didn't fit. `in_flight` keeps the new ones from asking again.
+  @planner = Planner.new(@roots.size)
+  @scout = Scout.new(@roots, budget, @replies)
+}
+
+// Whether the tree is final, for these limits. Any requests that are still in flight can then be
+// dropped, unless a limit may be raised later, since they won't be handed out again.
 pub fn Loader.is_done(self) -> Bool {
   claim result == every node in @tree().nodes { node.status is not :loading }
 

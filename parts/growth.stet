@@ -20,6 +20,12 @@ pub data Budget {
   expand_once: Bool = false,
 }
 
+// Whether neither limit is lower than the other budget's. No depth limit is the highest of all.
+pub fn covers(budget: Budget, other: Budget) -> Bool {
+  budget.max_nodes >= other.max_nodes
+    and (budget.max_depth else Int.max_value()) >= (other.max_depth else Int.max_value())
+}
+
 // A root that was left out would have no branch to say so, so the load is refused.
 pub data TooManyRoots { roots: Size, max_nodes: Size }
 

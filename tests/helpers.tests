@@ -8,8 +8,8 @@ pub fn items(keys: Str) -> List<Item<Text, Int>> {
   keys.words().map(key => Item { key: key.trim_suffix("."), value: 0, is_leaf: key.ends_with(".") })
 }
 
-pub fn start(roots: Str, max_nodes: Size = 100) -> Names {
-  Loader.new(items(roots), Budget { max_nodes })
+pub fn start(roots: Str, max_nodes: Size = 100, max_depth: Size? = none) -> Names {
+  Loader.new(items(roots), Budget { max_nodes, max_depth })
 }
 
 pub fn start_once(roots: Str, max_nodes: Size = 100, max_depth: Size? = none) -> Names {
