@@ -1,6 +1,6 @@
 // Loads random sources in random orders, and compares each tree with that of a plain model
 // which has the whole source in front of it.
-import batchtree { Budget, Item, Loader, Node, Reply, Request, Status, Tree }
+import batchtree { Budget, Item, LimitLowered, Loader, Node, Reply, Request, Status, Tree }
 import random
 
 // The most that a source may have of each thing. With few keys, most have repeats and loops.
@@ -285,8 +285,58 @@ fn expected_gaps(tree: Tree<Int, Int>) -> List<Bool> {
 
 type Load { tree: Tree<Int, Int>, requests: List<Request<Int>> }
 
-// Mixes asking, answering what's in flight, and answering what hasn't been asked.
-fn load_at_random(world: World, edit rng: random.Rng) -> Load {
+// Returns a budget whose limits are no higher than this world's. Each is often the same.
+fn World.random_lower_budget(self, edit rng: random.Rng) -> Budget {
+  var budget = @budget
+  if rng.below(3) > 0 {
+    budget.max_nodes -= rng.below(budget.max_nodes - @roots.size + 1)
+  }
+
+  if rng.below(2) > 0 { budget.max_depth = rng.below((budget.max_depth else 6) + 1) }
+  budget
+}
+
+// Tries limits that are the same as this world's or have one lower, which have to change nothing.
+fn World.try_not_raising(self, edit loader: Loader<Int, Int>, edit rng: random.Rng) {
+  var untouched = copy loader, tried = @random_lower_budget(edit rng)
+  if tried == @budget {
+    loader.raise_limits(tried.max_nodes, tried.max_depth)
+  } else {
+    if tried.max_nodes == @budget.max_nodes { tried.max_nodes += rng.below(9) }
+    if tried.max_depth == @budget.max_depth and rng.below(2) == 0 { tried.max_depth = none }
+    expect loader.raise_limits(tried.max_nodes, tried.max_depth) fails LimitLowered { .. }
+  }
+
+  var after = copy loader
+  expect after.tree() == untouched.tree() and after.next_batch(1000) == untouched.next_batch(1000)
+}
+
+// Raises the limits to this world's. The nodes have to stay, and the tree has to be that of a load
+// which had these limits from the start.
+fn World.checked_raise(self, edit loader: Loader<Int, Int>, answered: Set<Request<Int>>) {
+  before = copy loader.tree()
+  loader.raise_limits(@budget.max_nodes, @budget.max_depth)
+  for at, was in before.nodes {
+    node = loader.tree().nodes[at]
+    expect (node.key, node.value, node.parent, node.position, node.home)
+      == (was.key, was.value, was.parent, was.position, was.home)
+    expect was.status is :node_limit | :depth_limit or node.status == was.status
+  }
+
+  var fresh = Loader.new(@roots, @budget)
+  for request in answered { fresh.receive(request, @reply(request)) }
+  expect loader.tree() == fresh.tree()
+}
+
+// Mixes asking, answering what's in flight, and answering what hasn't been asked. The load starts
+// with a lower budget, and reaches the world's in this many raises.
+fn load_at_random(goal: World, edit rng: random.Rng, raises: Size = 0) -> Load {
+  var world = copy goal, later_budgets = List<Budget>()
+  for _ in 0..raises {
+    later_budgets.push(world.budget)
+    world.budget = world.random_lower_budget(edit rng)
+  }
+
   var loader = Loader.new(world.roots, world.budget)
   var asked = Set<Request<Int>>(), answered = Set<Request<Int>>()
 
@@ -300,10 +350,18 @@ fn load_at_random(world: World, edit rng: random.Rng) -> Load {
   // Some leave their oldest requests waiting, so that other branches get far ahead of the tree.
   is_newest_first = rng.below(3) == 0
   loop {
+    if raises > 0 and rng.below(20) == 0 { world.try_not_raising(edit loader, edit rng) }
+
+    // A raise may come at any time, and often does when a load is done with requests in flight.
+    if not later_budgets.is_empty() and rng.below(if loader.is_done() { 2 } else { 15 }) == 0 {
+      world.budget = later_budgets.remove(later_budgets.size - 1)
+      world.checked_raise(edit loader, answered)
+    }
+
     in_flight = asked.difference(answered).keys()
     if in_flight.is_empty() or rng.below(3) < 1 + Int(is_newest_first) {
       batch = world.checked_batch(edit loader, 1 + rng.below(5), asked, answered)
-      if batch.is_empty() and in_flight.is_empty() { break }
+      if batch.is_empty() and in_flight.is_empty() and later_budgets.is_empty() { break }
       if rng.below(20) == 0 { expect loader.tree().gaps() == expected_gaps(loader.tree()) }
       asked.extend(batch)
       continue
@@ -334,6 +392,15 @@ test "every order of replies gives the model's tree, from just the requests that
   expect load_at_random(world, edit rng).tree == tree
 }
 
+test "raising the limits at any time gives the model's tree, from just the requests that are due" (
+  seed: u64,
+) {
+  var rng = random.new(seed)
+  world = each(Shape.all).random_world(edit rng, each(false, true))
+  raises = 1 + rng.below(4)
+  expect rows_of(load_at_random(world, edit rng, raises).tree) == world.expected()
+}
+
 test "an empty cursor and no cursor give the same tree and the same requests" (seed: u64) {
   var rng = random.new(seed)
   world = each(Shape.all).random_world(edit rng, each(false, true))
@@ -342,7 +409,8 @@ test "an empty cursor and no cursor give the same tree and the same requests" (s
     if listing.ending is :empty_cursor { listing.ending = :no_cursor }
   }
 
-  expect load_at_random(world, edit rng) == load_at_random(without, edit same_rng)
+  raises = each(0, 2)
+  expect load_at_random(world, edit rng, raises) == load_at_random(without, edit same_rng, raises)
 }
 
 // Returns the positions from a node's root down to itself. An outline is in the order of these.
