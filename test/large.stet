@@ -9,6 +9,7 @@ const slow = -2
 type Answer = Reply<Int, Int>
 data Unexpected { shape: Text, nodes: Size, requests: Size }
 data NoGaps { shape: Text }
+data Moved { shape: Text, position: Size }
 data TooSlow { shape: Text, nodes: Size }
 
 fn page(first: Int, count: Size, take next: Text? = none) -> Answer {
@@ -67,6 +68,23 @@ fn load_from(
   if Clock.monotonic() - started > time_limit { fail TooSlow { shape, nodes } }
 
   Console.print("{shape}: {requests} requests, {rounds} rounds, {Clock.monotonic() - started}")
+  show_more(edit loader, shape)
+}
+
+// Makes room for a few more nodes, and takes the first batch, which has the whole tree to go over.
+fn show_more(edit loader: Loader<Int, Int>, shape: Str) {
+  places = loader.tree().nodes.map(node => (node.key, node.parent))
+  started = Clock.monotonic()
+  loader.raise_limits(million + 1000, none)
+  _ = loader.next_batch(100)
+  took = Clock.monotonic() - started
+  if took > time_limit { fail TooSlow { shape, nodes: loader.tree().nodes.size } }
+  for position, place in places {
+    node = loader.tree().nodes[position]
+    if (node.key, node.parent) != place { fail Moved { shape, position } }
+  }
+
+  Console.print("  and {took} to raise the limit")
 }
 
 fn main() {

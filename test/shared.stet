@@ -56,6 +56,28 @@ fn Source.load(self, order: Order, expected_gaps: Size, max_depth: Size? = none)
   Console.print("{load}: {loaded - started}, and {Clock.monotonic() - loaded} for the gaps")
 }
 
+// Every reply but the slow root's comes while the tree may only have its roots. One raise then has
+// the whole source to look ahead through, and another has the whole tree to grow again.
+fn Source.raise(self) {
+  load = "{@name}, raised"
+  budget = Budget { max_nodes: 2, max_depth: 0, expand_once: true }
+  var loader = Loader.new(items([slow, 0]), budget)
+  for key in reverse 0..@children.size { loader.receive(Request { parent: key }, @reply(key)) }
+
+  started = Clock.monotonic()
+  loader.raise_limits(2 * million, million)
+  loader.receive(Request { parent: slow }, :page([], none))
+  loader.raise_limits(2 * million, none)
+  took = Clock.monotonic() - started
+  nodes = loader.tree().nodes.size
+  if not loader.is_done() or nodes != 2 + @children.sum(keys => keys.size) {
+    fail Unexpected { load, nodes, gaps: loader.tree().gaps().count(has_gaps => has_gaps) }
+  }
+
+  if took > time_limit { fail TooSlow { load } }
+  Console.print("{load}: {took}")
+}
+
 // Each step of a stair has a side branch that leads to one long chain. Answered from the bottom up,
 // each side branch gives all of the chain a shorter way.
 fn ever_shorter_ways(steps: Size, length: Size) -> Source {
@@ -100,4 +122,6 @@ fn main() {
 
   stair = ever_shorter_ways(200_000, 400_000)
   for order in Order.all { stair.load(order, 0) }
+
+  for source in [ladder, loops, mesh, stair] { source.raise() }
 }

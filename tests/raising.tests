@@ -198,3 +198,19 @@ test "a marked root stays apart from one that turned out to be a leaf" {
   loader.raise_limits(10, none)
   expect loader.tree().nodes.map(node => node.home) == [none, none, none, 1, 1]
 }
+
+// Each folder holds three more, down to the sixth level.
+fn drive(key: Str) -> Text {
+  if key.size < 6 { "{key}a {key}b {key}c" } else { "" }
+}
+
+test "showing a tree in five steps takes the requests of one full load" {
+  var whole = start("r", max_nodes: 1000), loader = start("r", max_nodes: 1), asked = List<Text>()
+  all = finish(edit whole, drive).join(" ")
+  for max_nodes in [20, 50, 100, 200, 1000] {
+    loader.raise_limits(max_nodes, none)
+    asked.append(finish(edit loader, drive))
+  }
+
+  expect asked.join(" ") == all and loader.tree() == whole.tree()
+}
