@@ -40,7 +40,8 @@ demo/main.stet is a longer example, with pages and both limits.
 | `Loader.new(roots, budget)` | Starts a load. The roots count toward `max_nodes`, and it fails with `TooManyRoots` if they don't fit. Their depth is 0, and `max_depth` and `expand_once` are optional. |
 | `next_batch(max_size)` | Returns requests, in the order given below, or none if there's nothing to ask just now. Each has a `parent` and a `cursor`, which is none for the first page. Several batches can be in flight. |
 | `receive(request, reply)` | Takes `:page(children, next_cursor)` or `:failed(reason)`, even before it was asked for. A second reply to a request fails with `AlreadyAnswered`. |
-| `is_done()` | Says whether the tree is final. Requests that are still in flight can then be dropped. |
+| `is_done()` | Says whether the tree is final, for its limits. Requests that are still in flight can then be dropped, unless you may raise a limit later. |
+| `raise_limits(max_nodes, max_depth)` | Lets the load go on with higher limits, as "Showing more" says. It fails with `LimitLowered` if either is lower. |
 | `tree()` | Returns the tree so far. |
 
 - **Answer every request.** If your query returns no rows for a parent, reply `:page([], none)`. A request is only handed out once, and the tree waits for it.
@@ -75,6 +76,51 @@ A tree has `roots()`, `children(node)`, `parent(node)`, `home(node)`, `gaps()`, 
 `status.is_unfinished()` is true for all but the first two. Without `expand_once`, a key with several parents is shown in full under each, and each place counts toward `max_nodes`.
 
 A million nodes take a few seconds at most, however deep or shared they are and whatever order the replies come in, and so does finding their gaps. But with both `expand_once` and `max_depth`, keys are gone over again whenever a shorter way to them turns up. The loader keeps every reply until it's dropped. Empty pages use none of the budget, but without `expand_once` they're read again at each of their key's places, so 1,000 of them for a key with 100,000 places take about six seconds.
+
+## Showing more
+To show more of a tree, raise the limits of the load that you have, and go back to taking batches. No page is fetched again.
+
+```stet
+import scope/batchtree { Budget, Item, Loader }
+
+// Stands in for a source where 1 lists 10 and 11, and 10 lists 100 and 101.
+fn children(key: Int) -> List<Item<Int, Int>> {
+  if key is 1 | 10 { List.filled_by(2, i => Item { key: key * 10 + i, value: 0 }) } else { [] }
+}
+
+fn show(edit loader: Loader<Int, Int>) {
+  while loader.next_batch(50) is some(batch) {
+    // Answer the whole batch, even if the load is done partway through it.
+    for request in batch { loader.receive(request, :page(children(request.parent), none)) }
+  }
+
+  Console.print(loader.tree().outline(node => "{node.key}"))
+}
+
+fn main() {
+  var loader = Loader.new([Item { key: 1, value: 0 }], Budget { max_nodes: 4, max_depth: 5 })
+  show(edit loader)
+  loader.raise_limits(max_nodes: 100, max_depth: 5)
+  show(edit loader)
+}
+```
+```text
+1
+  10 [node limit]
+    100 [node limit]
+  11 [node limit]
+
+1
+  10
+    100
+    101
+  11
+```
+- **Don't drop the requests that are in flight when the load is done.** They're never handed out again, so after a raise the tree may wait for them forever. Answer them, before the raise or after it. Don't report them as failed to be rid of them, since a failure is still final.
+- **Give both limits,** even to raise just one. A `max_depth` of none removes the depth limit, and it can't be put back. `expand_once` stays as it was.
+- You can raise them at any time, and as often as you like. The same limits again change nothing. If either is lower, the call fails with `LimitLowered`, which has the load's limits, and nothing changes.
+- The tree grows at once, as far as the replies so far allow, so a load that was done may not be any more. Every node keeps its key, value, parent and `position`. Only those at a limit change their status, and one that's still stopped names the limit that stops it now. Call `gaps()` again.
+- A raise takes about as long as a new load would with every reply at hand, so raise by a screenful or more, and not by a node at a time.
 
 ## Expanding each key once
 In a graph of dependencies, showing every key in full under each parent soon fills any budget. Set `expand_once` in the Budget, and the tree takes one node for each root and link.
