@@ -7,6 +7,7 @@ pub module
 
 part proofs/children
 part proofs/gaps
+part proofs/growing
 part proofs/homes
 part proofs/leaves
 part proofs/links
@@ -260,18 +261,13 @@ pub fn Loader.receive(edit self, request: Request<K>, take reply: Reply<K, V>)
     )
     invariant @growth.is_sound() and @growth.budget == old @growth.budget
     invariant is_history(@history, @roots, @replies, @growth)
-    invariant is_from_source(@growth, @replies)
-    invariant is_linked(@growth, @roots)
-    invariant stops_for_cause(@growth)
-    invariant @planner.fits(@growth) and adds_up(@growth)
+    invariant is_grown_from(@growth, @roots, @replies)
+    invariant @planner.fits(@growth)
 
     spec before = @growth
     proof listing_is_bounded(before.taken[before.current], needed.parent, @replies)
     @growth.apply(next)
-    proof stays_from_source(before, @growth, needed, next, @replies)
-    proof stays_linked(before, @growth, next, @roots)
-    proof still_stops_for_cause(before, @growth, next)
-    proof children_are_added(before, @growth, next, @growth.tree.nodes.size)
+    proof stays_grown_from(before, @growth, needed, next, @roots, @replies)
     proof fits_after_growth(@planner, before, @growth, next)
     @history = proof_only(@history + [@growth])
   }
@@ -281,6 +277,22 @@ pub fn Loader.receive(edit self, request: Request<K>, take reply: Reply<K, V>)
 // lower than it was. The tree grows at once as far as the replies so far allow, which takes about
 // as long as loading it from them would. Requests that are in flight still need their replies.
 pub fn Loader.raise_limits(edit self, max_nodes: Size, max_depth: Size?) fails LimitLowered {
+  spec had = old @growth.budget
+  spec is_shallower = max_depth is some(depth) and (had.max_depth else depth + 1) > depth
+
+  claim terminates
+  claim fails == (max_nodes < had.max_nodes or is_shallower)
+  claim if succeeds {
+    @growth.budget == Budget { max_nodes, max_depth, expand_once: had.expand_once }
+  }
+
+  claim identical(@replies, old @replies)
+
+  // A refusal changes nothing, and nor do the same limits again.
+  claim if fails or (max_nodes == had.max_nodes and max_depth == had.max_depth) {
+    identical(self, old self)
+  }
+
   was = copy @growth.budget
   budget = Budget { ..was, max_nodes, max_depth }
   if not covers(budget, was) {
@@ -293,8 +305,20 @@ pub fn Loader.raise_limits(edit self, max_nodes: Size, max_depth: Size?) fails L
   // nodes that it had come out where they were.
   @growth = Growth.new(@roots, budget) catch _ { panic("the roots fit a smaller budget") }
   @history = proof_only([@growth])
+  prove identical(started(@roots, budget), some(@growth))
   while @growth.needs() is some(needed) and @replies.get(needed) is some(next) {
+    decreases (
+      @growth.budget.max_nodes - @growth.current,
+      @replies.size - (@growth.taken.get(@growth.current) else []).size,
+    )
+    invariant @growth.is_sound() and @growth.budget == budget
+    invariant is_history(@history, @roots, @replies, @growth)
+    invariant is_grown_from(@growth, @roots, @replies)
+
+    spec before = @growth
+    proof listing_is_bounded(before.taken[before.current], needed.parent, @replies)
     @growth.apply(next)
+    proof stays_grown_from(before, @growth, needed, next, @roots, @replies)
     @history = proof_only(@history + [@growth])
   }
 
