@@ -14,6 +14,7 @@ part proofs/links
 part proofs/order
 part proofs/reasons
 part proofs/requests
+part proofs/turns
 
 import ./parts/growth { Growth, children_before, covers, shows }
 import ./parts/paging {
@@ -89,6 +90,9 @@ pub type Loader<K: Key + Copy + Owned, V: Copy + Owned> {
   // A node is stopped at once if it's a marked leaf, a cycle, shared or at the depth limit, and
   // only then.
   claim stops_for_cause(@growth)
+
+  // The nodes take their pages from left to right, and a full tree opens no more.
+  claim takes_turns(@growth)
 
   // No request is handed out twice.
   claim every request: Request<K> { @asked.count_of(request) <= 1 }

@@ -10,6 +10,7 @@ spec fn is_grown_from<K: Key + Copy + Owned, V: Copy + Owned>(
     and is_linked(grown, roots)
     and stops_for_cause(grown)
     and adds_up(grown)
+    and takes_turns(grown)
 }
 
 proof fn stays_grown_from<K: Key + Copy + Owned, V: Copy + Owned>(
@@ -30,4 +31,5 @@ proof fn stays_grown_from<K: Key + Copy + Owned, V: Copy + Owned>(
   stays_linked(before, after, reply, roots)
   still_stops_for_cause(before, after, reply)
   children_are_added(before, after, reply, after.tree.nodes.size)
+  still_takes_turns(before, after, reply)
 }
