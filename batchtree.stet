@@ -12,6 +12,7 @@ part proofs/homes
 part proofs/leaves
 part proofs/links
 part proofs/order
+part proofs/raising
 part proofs/reasons
 part proofs/requests
 part proofs/turns
@@ -296,6 +297,9 @@ pub fn Loader.raise_limits(edit self, max_nodes: Size, max_depth: Size?) fails L
   claim if fails or (max_nodes == had.max_nodes and max_depth == had.max_depth) {
     identical(self, old self)
   }
+
+  // No node is removed or moved, and one that had stopped for good keeps its status.
+  claim keeps_nodes(old @growth.tree, @growth.tree) by { nodes_are_kept(old self, self) }
 
   was = copy @growth.budget
   budget = Budget { ..was, max_nodes, max_depth }
