@@ -180,12 +180,13 @@ A shared place may lead to a failure elsewhere. `tree.gaps()` says which nodes h
 A node has gaps if it is, or leads to, one that's loading, failed, at either limit, or stopped by a repeated cursor. A node leads to its children, a shared place to its home, and a cycle to the ancestor with its key, through any number of steps. A loop alone is no gap. An outline marks a shared place `[shared]` or `[shared, has gaps]`.
 
 ## What's proved
-This holds with `expand_once` on or off.
+This holds with `expand_once` on or off, and after any number of raises. A load's budget is the one that it has now.
 
 **The tree**
 - Two loads with the same roots, budget and replies have the same tree, whatever order the replies came in and however they were batched, so what was asked for early makes no difference. If both are done, it doesn't matter that one had replies which the other didn't.
 - `roots()` has your roots' keys and values, in order. `children(node)` has those of its own key's pages, in order, from the first child on and with no gaps. The tree has no other nodes, and `parent(node)` and `depth` agree with these links.
 - The tree never has more than `max_nodes` nodes, or one deeper than `max_depth`.
+- A node only opens a page once no node before it is loading or cut for room, and only if the tree isn't full. So the last of the node budget goes from left to right.
 - Shallower nodes come first. A node has all the children that its key's pages gave if anything in the tree is deeper than they are, or if the load is done with room to spare. That holds whatever its status says, unless its place was marked `is_leaf`, its key is an ancestor's, it's shared, or it's at `max_depth`.
 - With `expand_once`, only a key's home has children. `home(node)` gives that home for a shared place or a cycle, and nothing for any other node.
 - If two loads have the same roots and `max_depth`, no request had a different reply in each, and both are done with room to spare, they have the same keys and parent-to-child pairs of keys, whichever has `expand_once`.
@@ -197,27 +198,31 @@ This holds with `expand_once` on or off.
 - A node is only `:node_limit` if it lacks a child or has a page that wasn't opened, and the tree is full and has nothing deeper than its children would be.
 - `is_done()` is true exactly when no node is `:loading`.
 
+**Raising the limits**
+- `raise_limits` fails exactly when a limit is lower than it was, or a depth limit is given to a load with none. Otherwise the load has the new limits, and the same roots, replies and `expand_once`. So its tree is that of a load which had those limits from the start.
+- Every node keeps its key, value, parent and position. It keeps its status too, unless it was loading or at a limit. That a loading node is still loading is only tested.
+- A refused change, or the same limits again, leaves the load exactly as it was.
+
 **The gaps**
 - If an unmarked node has no gaps, its key's last page has arrived, and every item in those pages has a place in the tree that has no gaps either. So nothing is missing all the way down, short of what's under marked leaves.
 - With `expand_once`, a node has gaps exactly when it is or leads to one that's loading, failed, at a limit or stopped by a repeated cursor. Without it, the proof only shows that a cycle leads to some node that has its key and some children. That this is its ancestor is only tested.
 
 **The requests**
-- No request is handed out twice, or after its reply has come. A batch has from one to `max_size` requests.
-- Each request is for the first missing page of a node that's `:loading`, or of a known place that isn't a marked leaf, a cycle or at `max_depth`. So nothing is fetched for those, or past a last page, a failure or a repeated cursor. Nothing is asked for once the load is done.
+- No request is handed out twice, or after its reply has come, even across raises. A batch has from one to `max_size` requests.
+- Each request is for the first missing page of a node that's `:loading`, or of a known place that isn't a marked leaf, a cycle or at `max_depth`. So nothing is fetched for those, or past a last page, a failure or a repeated cursor. Nothing is asked for while the load is done.
 - Nothing is held back while there are fewer known places than `max_nodes`. Unless a batch is full or the load is done, the first missing page of every known place that needs one has been asked for.
 - The empty cursor is never asked for. A page that gives it is kept as a last page, and all that's said here of pages goes by that.
 - A load never stalls. If every request has been answered and `next_batch` returns none, it's done.
-- `next_batch` and `receive` never loop forever.
+- `next_batch`, `receive` and `raise_limits` never loop forever.
 
 **Where the proofs stop**
-- They're for Int keys, with Int and Text values. With Text keys the same code runs, but there are only example tests.
+- They're for Int keys, with Int and Text values, or for `raise_limits` just Int values. With Text keys the same code runs, but there are only example tests.
 - They're about calls that return. Indexes and sums that aren't proved safe are checked at run time, including those in `roots()`, `children(node)` and `gaps()`. That none of those checks panics, and that `gaps()` ends, is only tested.
 - They're about a node's `status` and `gaps()`. That `is_unfinished()` and `outline(label)` report them correctly is only tested.
 - They don't bound the number of requests. A source that sends empty pages with new cursors forever will keep you fetching, until you report a failure.
 
 ## What's only tested
-Thousands of random loads are compared with a plain model, with `expand_once` on and off. Their sources are tangled, meshed, wide, deep or have up to 14 pages for a key, with loops of cursors back to any page. Some loads start from cached replies, and some leave their oldest requests waiting. Beyond what's proved, they check that:
-- the last of the node budget goes from left to right among nodes of one depth, and a full tree opens no more pages
+Thousands of random loads are compared with a plain model, with `expand_once` on and off. Their sources are tangled, meshed, wide, deep or have up to 14 pages for a key, with loops of cursors back to any page. Some loads start from cached replies, some leave their oldest requests waiting, and some have their limits raised at random times. Beyond what's proved, they check that:
 - each batch has the tree's own requests first, and then the rest, which without `expand_once` are by depth
 - once the known places would fill the budget, a batch is as full of the tree's own requests as it can be, and has no others
 - an empty cursor and no cursor give the same requests
@@ -225,4 +230,4 @@ Thousands of random loads are compared with a plain model, with `expand_once` on
 - `depth_first()` and `outline(label)` list every node, in order, and the outline marks just the unfinished ones
 - `gaps()` agrees with a search from each node, during the load and after it
 
-Speed is only tested too: test/large.stet loads a million nodes in twelve shapes, each with and without a root that's answered last, test/shared.stet loads four more with `expand_once` in three orders of replies, and both find their gaps. test/deep.stet times random sources that are tens of thousands of levels deep. test/importer.sh runs each example above in a project of its own.
+Speed is only tested too: test/large.stet loads a million nodes in twelve shapes, each with and without a root that's answered last, test/shared.stet loads four more with `expand_once` in three orders of replies, and both find their gaps and time a raise. test/deep.stet times random sources that are tens of thousands of levels deep. test/importer.sh runs each example above in a project of its own.
