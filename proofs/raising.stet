@@ -101,10 +101,11 @@ proof fn comes_before_its_turn<K: Key + Copy + Owned, V: Copy + Owned>(
 
   claim at < size_before_turn(loader.growth, at)
 
-  sizes_grow(loader.growth, 0, at)
   if loader.growth.tree.nodes[at].parent is some(parent) {
     prove has_its_children(loader.growth, parent) and had_its_turn(loader.growth, parent)
     sizes_grow(loader.growth, parent, parent + 1)
+
+    // It was in the tree by the end of its parent's turn, and the tree has only grown since.
     sizes_grow(loader.growth, parent + 1, at)
   }
 }
@@ -122,13 +123,9 @@ proof fn early_stops_agree<K: Key + Copy + Owned, V: Copy + Owned>(
   claim first is :depth_limit or b.growth.first_status(at) == first
 
   prove is_same_place(a.growth, b.growth, at)
-  marks_are_kept(a)
-  marks_are_kept(b)
   prove every other in 0..=at {
     is_place_of(a, other, a.growth.tree.nodes[at].key)
       == is_place_of(b, other, a.growth.tree.nodes[at].key)
-  } by {
-    prove is_same_place(a.growth, b.growth, other)
   }
 
   repeats_have_homes(a, at)

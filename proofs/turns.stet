@@ -39,14 +39,8 @@ proof fn still_takes_turns<K: Key + Copy + Owned, V: Copy + Owned>(
   claim takes_turns(after)
 
   sizes_grow(before, before.current + 1, before.tree.nodes.size)
-  sizes_grow(before, before.current, before.current + 1)
   children_are_added(before, after, reply, before.current)
   prove had_its_turn(after, before.current)
-  prove every at in 0..before.current {
-    if before.taken[at].size > 0 { had_its_turn(after, at) }
-  } by {
-    children_are_added(before, after, reply, at)
-  }
 }
 
 proof fn sizes_grow<K: Key + Copy + Owned, V: Copy + Owned>(
