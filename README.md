@@ -180,26 +180,26 @@ A shared place may lead to a failure elsewhere. `tree.gaps()` says which nodes h
 A node has gaps if it is, or leads to, one that's loading, failed, at either limit, or stopped by a repeated cursor. A node leads to its children, a shared place to its home, and a cycle to the ancestor with its key, through any number of steps. A loop alone is no gap. An outline marks a shared place `[shared]` or `[shared, has gaps]`.
 
 ## What's proved
-This holds with `expand_once` on or off, and after any number of raises. A load's budget is the one that it has now.
+This holds with `expand_once` on or off, and after any number of raises. A load's budget is the one that it has now. A node is *marked* if its own Item has `is_leaf`, and a load has *room to spare* if it has fewer than `max_nodes` nodes.
 
 **The tree**
 - Two loads with the same roots, budget and replies have the same tree, whatever order the replies came in and however they were batched, so what was asked for early makes no difference. If both are done, it doesn't matter that one had replies which the other didn't.
-- `roots()` has your roots' keys and values, in order. `children(node)` has those of its own key's pages, in order, from the first child on and with no gaps. The tree has no other nodes, and `parent(node)` and `depth` agree with these links.
+- `roots()` has your roots' keys and values, in order. `children(node)` has those that its key's pages list, in order. It may stop short, but it skips none. The tree has no other nodes, and `parent(node)` and `depth` agree with these links.
 - The tree never has more than `max_nodes` nodes, or one deeper than `max_depth`.
-- A node only opens a page once no node before it is loading or cut for room, and only if the tree isn't full. So the last of the node budget goes from left to right.
-- Shallower nodes come first. A node has all the children that its key's pages gave if anything in the tree is deeper than they are, or if the load is done with room to spare. That holds whatever its status says, unless its place was marked `is_leaf`, its key is an ancestor's, it's shared, or it's at `max_depth`.
+- The last of the node budget goes from left to right. A node gets no children while one before it in `nodes` is `:loading` or `:node_limit`, and a full tree uses no more replies.
+- Shallower nodes come first. No child is left out while a deeper node is in the tree, or once the load is done with room to spare. The only exceptions are under a node that's marked, a cycle, shared or at `max_depth`.
 - With `expand_once`, only a key's home has children. `home(node)` gives that home for a shared place or a cycle, and nothing for any other node.
-- If two loads have the same roots and `max_depth`, no request had a different reply in each, and both are done with room to spare, they have the same keys and parent-to-child pairs of keys, whichever has `expand_once`.
+- `expand_once` loses no key or link, and adds none. Given the same roots, `max_depth` and answers, loads with it and without have the same keys and parent-to-child pairs of keys, once both are done with room to spare.
 
 **The statuses**
-- A node is only `:leaf` or `:complete` if its key's last page has arrived, no page before that failed, and it has all of their children. It's then a leaf just if there were none. The one exception is a place whose own Item was marked `is_leaf`, which is always a leaf. A mark on the same key elsewhere excuses nothing.
+- A failure is never shown as a leaf, unless that very node is marked. A marked node is always `:leaf`. Any other is only `:leaf` or `:complete` if all of its key's pages have arrived and it has all of their children. It's `:leaf` if there were none.
 - Any unmarked node is `:cycle` exactly when an ancestor has its key. Otherwise it's `:shared` exactly when `expand_once` is on and an earlier unmarked node has its key, and failing that `:depth_limit` exactly when it's at `max_depth`. None of these has children.
 - A node is only `:failed(reason)` if its key's pages led to a failure with that reason, and only `:repeated_cursor` if two of them gave the same cursor. Both have all the children that came up to there.
-- A node is only `:node_limit` if it lacks a child or has a page that wasn't opened, and the tree is full and has nothing deeper than its children would be.
+- A node is only `:node_limit` if the tree filled up before it had used all of its pages in full. It may still turn out to have no children, or to have failed.
 - `is_done()` is true exactly when no node is `:loading`.
 
 **Raising the limits**
-- `raise_limits` fails exactly when a limit is lower than it was, or a depth limit is given to a load with none. Otherwise the load has the new limits, and the same roots, replies and `expand_once`. So its tree is that of a load which had those limits from the start.
+- `raise_limits` fails exactly when a limit is lower than it was, or a depth limit is given to a load with none. Otherwise the load has the new limits, and the same roots, replies and `expand_once`. So its tree is what those replies would give with those limits from the start.
 - Every node keeps its key, value, parent and position. It keeps its status too, unless it was loading or at a limit. That a loading node is still loading is only tested.
 - A refused change, or the same limits again, leaves the load exactly as it was.
 
@@ -212,11 +212,11 @@ This holds with `expand_once` on or off, and after any number of raises. A load'
 - Each request is for the first missing page of a node that's `:loading`, or of a known place that isn't a marked leaf, a cycle or at `max_depth`. So nothing is fetched for those, or past a last page, a failure or a repeated cursor. Nothing is asked for while the load is done.
 - Nothing is held back while there are fewer known places than `max_nodes`. Unless a batch is full or the load is done, the first missing page of every known place that needs one has been asked for.
 - The empty cursor is never asked for. A page that gives it is kept as a last page, and all that's said here of pages goes by that.
-- A load never stalls. If every request has been answered and `next_batch` returns none, it's done.
+- A load never stalls, as long as you answer every request, including those from before a raise. If you have, and `next_batch` returns none, it's done.
 - `next_batch`, `receive` and `raise_limits` never loop forever.
 
 **Where the proofs stop**
-- They're for Int keys, with Int and Text values, or for `raise_limits` just Int values. With Text keys the same code runs, but there are only example tests.
+- They're for Int keys with Int values. Only some cover Text values too, and the one about the order of the replies doesn't. Other types run the same code with no proof, and Text keys have only example tests.
 - They're about calls that return. Indexes and sums that aren't proved safe are checked at run time, including those in `roots()`, `children(node)` and `gaps()`. That none of those checks panics, and that `gaps()` ends, is only tested.
 - They're about a node's `status` and `gaps()`. That `is_unfinished()` and `outline(label)` report them correctly is only tested.
 - They don't bound the number of requests. A source that sends empty pages with new cursors forever will keep you fetching, until you report a failure.
