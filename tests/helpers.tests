@@ -54,6 +54,25 @@ pub fn finish(edit loader: Names, children_of: fn(Str) -> Text) -> List<Text> {
   batches
 }
 
+// Two sources for `finish`.
+
+pub fn fork(key: Str) -> Text {
+  match key {
+    "r" => "a b c"
+    "a" => "x"
+    else => ""
+  }
+}
+
+pub fn diamond(key: Str) -> Text {
+  match key {
+    "app" => "a b"
+    "a" | "b" => "c"
+    "c" => "d"
+    else => ""
+  }
+}
+
 pub fn outline(loader: Names) -> Text { loader.tree().outline(node => node.key) }
 
 pub fn keys(loader: Names) -> Text { loader.tree().nodes.map(node => node.key).join(" ") }

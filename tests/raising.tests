@@ -1,15 +1,8 @@
 // A load goes on when its limits are raised.
 import batchtree { LimitLowered }
 import ./helpers {
-  answer, ask, finish, keys, outline, refuse, start, start_once, statuses, without_gaps,
-}
-
-fn fork(key: Str) -> Text {
-  match key {
-    "r" => "a b c"
-    "a" => "x"
-    else => ""
-  }
+  answer, ask, diamond, finish, fork, keys, outline, refuse, start, start_once, statuses,
+  without_gaps,
 }
 
 fn chain(key: Str) -> Text {
@@ -17,15 +10,6 @@ fn chain(key: Str) -> Text {
     "r" => "a"
     "a" => "b"
     "b" => "c"
-    else => ""
-  }
-}
-
-fn diamond(key: Str) -> Text {
-  match key {
-    "app" => "a b"
-    "a" | "b" => "c"
-    "c" => "d"
     else => ""
   }
 }
