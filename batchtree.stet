@@ -9,6 +9,7 @@ part proofs/children
 part proofs/gaps
 part proofs/growing
 part proofs/homes
+part proofs/kept
 part proofs/leaves
 part proofs/links
 part proofs/order
@@ -74,6 +75,9 @@ pub type Loader<K: Key + Copy + Owned, V: Copy + Owned> {
   claim @growth.is_sound()
   claim every method { identical(@roots, old @roots) }
   claim every method except [raise_limits] { @growth.budget == old @growth.budget }
+
+  // No node is removed or moved, and one that had stopped for good keeps its status.
+  claim every method { keeps_nodes(old @growth.tree, @growth.tree) }
 
   // The tree comes from the roots and the replies alone, and has gone as far as they allow.
   claim is_history(@history, @roots, @replies, @growth)
@@ -268,6 +272,7 @@ pub fn Loader.receive(edit self, request: Request<K>, take reply: Reply<K, V>)
     invariant is_history(@history, @roots, @replies, @growth)
     invariant is_grown_from(@growth, @roots, @replies)
     invariant @planner.fits(@growth)
+    invariant keeps_nodes(old @growth.tree, @growth.tree)
 
     spec before = @growth
     proof listing_is_bounded(before.taken[before.current], needed.parent, @replies)
@@ -298,7 +303,7 @@ pub fn Loader.raise_limits(edit self, max_nodes: Size, max_depth: Size?) fails L
     identical(self, old self)
   }
 
-  // No node is removed or moved, and one that had stopped for good keeps its status.
+  // The tree is grown again, and the nodes that it had come out where they were.
   claim keeps_nodes(old @growth.tree, @growth.tree) by { nodes_are_kept(old self, self) }
 
   was = copy @growth.budget
@@ -309,8 +314,7 @@ pub fn Loader.raise_limits(edit self, max_nodes: Size, max_depth: Size?) fails L
 
   if budget == was { return }
 
-  // The tree comes from the roots and the replies alone, so it's grown again from those, and the
-  // nodes that it had come out where they were.
+  // The tree comes from the roots and the replies alone, so it's grown again from those.
   @growth = Growth.new(@roots, budget) catch _ { panic("the roots fit a smaller budget") }
   @history = proof_only([@growth])
   prove identical(started(@roots, budget), some(@growth))

@@ -328,6 +328,16 @@ fn World.checked_raise(self, edit loader: Loader<Int, Int>, answered: Set<Reques
   expect loader.tree() == fresh.tree()
 }
 
+// Each node from an earlier tree has to lead where the one that's at its position now does.
+fn check_kept(tree: Tree<Int, Int>, kept: [Node<Int, Int>]) {
+  for was in kept {
+    now = tree.nodes[was.position]
+    expect (now.key, now.value) == (was.key, was.value)
+    expect tree.children(was) == tree.nodes.filter(node => node.parent == now.position)
+    expect tree.parent(was) == tree.parent(now) and tree.home(was) == tree.home(now)
+  }
+}
+
 // Mixes asking, answering what's in flight, and answering what hasn't been asked. The load starts
 // with a lower budget, and reaches the world's in this many raises.
 fn load_at_random(goal: World, edit rng: random.Rng, raises: Size = 0) -> Load {
@@ -349,7 +359,10 @@ fn load_at_random(goal: World, edit rng: random.Rng, raises: Size = 0) -> Load {
 
   // Some leave their oldest requests waiting, so that other branches get far ahead of the tree.
   is_newest_first = rng.below(3) == 0
+  var kept = List<Node<Int, Int>>()
   loop {
+    // Each node is kept as it was when it first appeared.
+    kept.extend(loader.tree().nodes[kept.size..])
     if raises > 0 and rng.below(20) == 0 { world.try_not_raising(edit loader, edit rng) }
 
     // A raise may come at any time, and often does when a load is done with requests in flight.
@@ -362,7 +375,11 @@ fn load_at_random(goal: World, edit rng: random.Rng, raises: Size = 0) -> Load {
     if in_flight.is_empty() or rng.below(3) < 1 + Int(is_newest_first) {
       batch = world.checked_batch(edit loader, 1 + rng.below(5), asked, answered)
       if batch.is_empty() and in_flight.is_empty() and later_budgets.is_empty() { break }
-      if rng.below(20) == 0 { expect loader.tree().gaps() == expected_gaps(loader.tree()) }
+      if rng.below(20) == 0 {
+        expect loader.tree().gaps() == expected_gaps(loader.tree())
+        check_kept(loader.tree(), kept)
+      }
+
       asked.extend(batch)
       continue
     }
@@ -379,6 +396,7 @@ fn load_at_random(goal: World, edit rng: random.Rng, raises: Size = 0) -> Load {
   }
 
   expect loader.is_done() and loader.tree().gaps() == expected_gaps(loader.tree())
+  check_kept(loader.tree(), kept)
   Load { tree: loader.tree(), requests: asked.keys() }
 }
 
