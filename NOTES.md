@@ -19,6 +19,7 @@
 13. Given room for both, the tree has the same keys and parent-to-child pairs of keys with `expand_once` as without.
 14. Raising a limit never removes or moves a node. Each keeps its key, value, parent and position.
 15. A refused change of the limits leaves the load exactly as it was.
+16. A node that I kept gives the same children, parent and home as the node now at its position.
 
 ## Other rules
 - The last of the node budget goes from left to right, so earlier parents get all of their children before later ones get any.

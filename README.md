@@ -75,6 +75,8 @@ A tree has `roots()`, `children(node)`, `parent(node)`, `home(node)`, `gaps()`, 
 
 `status.is_unfinished()` is true for all but the first two. Without `expand_once`, a key with several parents is shown in full under each, and each place counts toward `max_nodes`.
 
+**You can keep a node** while the load goes on, or across a raise. In a later tree of the same load, `children(node)`, `parent(node)` and `home(node)` answer for the node that's at its `position` now. The kept node's own `status` stays as it was, like the rest of its fields, so read the new one from `tree.nodes[node.position]`. Nodes from any other load aren't supported, and may give wrong answers or panic. So may a node that's newer than the tree you ask.
+
 A million nodes take a few seconds at most, however deep or shared they are and whatever order the replies come in, and so does finding their gaps. But with both `expand_once` and `max_depth`, keys are gone over again whenever a shorter way to them turns up. The loader keeps every reply until it's dropped. Empty pages use none of the budget, but without `expand_once` they're read again at each of their key's places, so 1,000 of them for a key with 100,000 places take about six seconds.
 
 ## Showing more
@@ -185,6 +187,7 @@ This holds with `expand_once` on or off, and after any number of raises. A load'
 **The tree**
 - Two loads with the same roots, budget and replies have the same tree, whatever order the replies came in and however they were batched, so what was asked for early makes no difference. If both are done, it doesn't matter that one had replies which the other didn't.
 - `roots()` has your roots' keys and values, in order. `children(node)` has those that its key's pages list, in order. It may stop short, but it skips none. The tree has no other nodes, and `parent(node)` and `depth` agree with these links.
+- No call removes or moves a node. A kept node gives the same `children`, `parent` and `home` as the one that's at its position now.
 - The tree never has more than `max_nodes` nodes, or one deeper than `max_depth`.
 - The last of the node budget goes from left to right. A node gets no children while one before it in `nodes` is `:loading` or `:node_limit`, and a full tree uses no more replies.
 - Shallower nodes come first. No child is left out while a deeper node is in the tree, or once the load is done with room to spare. The only exceptions are under a node that's marked, a cycle, shared or at `max_depth`.

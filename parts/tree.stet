@@ -52,17 +52,22 @@ pub data Tree<K: Key + Copy + Owned, V: Copy + Owned> {
 
 pub fn Tree.roots(self) -> [Node<K, V>] { @nodes[..@root_count] }
 
-// Returns the children that are in the tree. The node's status says whether that's all of them.
+// The next three go by the node's position alone, so it may be one that was kept from an earlier
+// tree of the same load. The rest of such a node may be out of date.
+
+// Returns the children that are in the tree. The status of the node that's at this position now
+// says whether that's all of them.
 pub fn Tree.children(self, node: Node<K, V>) -> [Node<K, V>] {
   from self
 
-  @nodes[node.first_child..node.first_child + node.child_count]
+  now = @nodes[node.position]
+  @nodes[now.first_child..now.first_child + now.child_count]
 }
 
 pub fn Tree.parent(self, node: Node<K, V>) -> read Node<K, V>? {
   from self
 
-  @nodes[try node.parent]
+  @nodes[try @nodes[node.position].parent]
 }
 
 // With `expand_once`, returns the one place that may have the children of a shared place or a
@@ -70,7 +75,7 @@ pub fn Tree.parent(self, node: Node<K, V>) -> read Node<K, V>? {
 pub fn Tree.home(self, node: Node<K, V>) -> read Node<K, V>? {
   from self
 
-  @nodes[try node.home]
+  @nodes[try @nodes[node.position].home]
 }
 
 // Returns every node in the order of an outline, where each is followed by all that's under it.
