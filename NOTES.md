@@ -1,7 +1,7 @@
 # Notes
 
 ## Open questions
-- **Should a raise hand out again the requests that I dropped when the load was done?** It doesn't, since rule 5 forbids it, and the loader can't tell a dropped request from a slow one. So a caller who may raise a limit has to keep them and answer them, or the load can wait forever. README.md says so.
+None.
 
 ## Rules that must always hold
 1. The same replies give me the same tree, whatever order they arrive in.
@@ -20,6 +20,7 @@
 14. Raising a limit never removes or moves a node. Each keeps its key, value, parent and position.
 15. A refused change of the limits leaves the load exactly as it was.
 16. A node that I kept gives the same children, parent and home as the node now at its position.
+17. The owed requests are exactly those that were handed out and have no reply.
 
 ## Other rules
 - The last of the node budget goes from left to right, so earlier parents get all of their children before later ones get any.

@@ -187,6 +187,9 @@ pub fn Loader.next_batch(edit self, max_size: BatchSize) -> List<Request<K>>? {
     any request in @asked { not @replies.has(request) }
   }
 
+  // Nor does it wait unseen.
+  claim if result is none and not @is_done() { not @owed().is_empty() }
+
   if @is_done() { return none }
 
   proof is_up_to_date(self)
@@ -285,7 +288,7 @@ pub fn Loader.receive(edit self, request: Request<K>, take reply: Reply<K, V>)
 
 // Lets the load go on with these limits, where a `max_depth` of none is no limit. Neither may be
 // lower than it was. The tree grows at once as far as the replies so far allow, which takes about
-// as long as loading it from them would. Requests that are in flight still need their replies.
+// as long as loading it from them would. Requests that are `owed` still need their replies.
 pub fn Loader.raise_limits(edit self, max_nodes: Size, max_depth: Size?) fails LimitLowered {
   spec had = old @growth.budget
   spec is_shallower = max_depth is some(depth) and (had.max_depth else depth + 1) > depth
@@ -339,8 +342,20 @@ pub fn Loader.raise_limits(edit self, max_nodes: Size, max_depth: Size?) fails L
   @scout = Scout.new(@roots, budget, @replies)
 }
 
+// Returns the requests that were handed out and have no reply, in any order. If there's no batch
+// and the load isn't done, it's waiting for one of these.
+pub fn Loader.owed(self) -> List<Request<K>> {
+  claim every request: Request<K> {
+    result.has(request) == (@asked.has(request) and not @replies.has(request))
+  }
+
+  claim every request: Request<K> { result.count_of(request) <= 1 }
+
+  @in_flight.keys()
+}
+
 // Whether the tree is final, for these limits. Any requests that are still in flight can then be
-// dropped, unless a limit may be raised later, since they won't be handed out again.
+// dropped. A raise won't hand them out again, but `owed` still lists them.
 pub fn Loader.is_done(self) -> Bool {
   claim result == every node in @tree().nodes { node.status is not :loading }
 

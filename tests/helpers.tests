@@ -32,6 +32,9 @@ pub fn ask(edit loader: Names, max_size: Int = 100) -> Text {
   batch.map(write_request).join(" ")
 }
 
+// Returns the requests that are owed. They may come in any order, so this sorts them.
+pub fn owed(loader: Names) -> Text { loader.owed().map(write_request).sorted().join(" ") }
+
 pub fn answer(edit loader: Names, request: Str, children: Str, next: Str? = none) {
   loader.receive(read_request(request), :page(items(children), next))
 }

@@ -372,6 +372,8 @@ fn load_at_random(goal: World, edit rng: random.Rng, raises: Size = 0) -> Load {
     }
 
     in_flight = asked.difference(answered).keys()
+    owed = loader.owed()
+    expect owed.size == in_flight.size and Set.of(owed) == Set.of(in_flight)
     if in_flight.is_empty() or rng.below(3) < 1 + Int(is_newest_first) {
       batch = world.checked_batch(edit loader, 1 + rng.below(5), asked, answered)
       if batch.is_empty() and in_flight.is_empty() and later_budgets.is_empty() { break }
