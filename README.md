@@ -40,11 +40,13 @@ demo/main.stet is a longer example, with pages and both limits.
 | `Loader.new(roots, budget)` | Starts a load. The roots count toward `max_nodes`, and it fails with `TooManyRoots` if they don't fit. Their depth is 0, and `max_depth` and `expand_once` are optional. |
 | `next_batch(max_size)` | Returns requests, in the order given below, or none if there's nothing to ask just now. Each has a `parent` and a `cursor`, which is none for the first page. Several batches can be in flight. |
 | `receive(request, reply)` | Takes `:page(children, next_cursor)` or `:failed(reason)`, even before it was asked for. A second reply to a request fails with `AlreadyAnswered`. |
-| `is_done()` | Says whether the tree is final, for its limits. Requests that are still in flight can then be dropped, unless you may raise a limit later. |
+| `owed()` | Returns the requests that were handed out and have no reply, as "If the batches end early" shows. |
+| `is_done()` | Says whether the tree is final, for its limits. Requests that are still in flight can then be dropped, though a raise may need them again. |
 | `raise_limits(max_nodes, max_depth)` | Lets the load go on with higher limits, as "Showing more" says. It fails with `LimitLowered` if either is lower. |
 | `tree()` | Returns the tree so far. |
 
 - **Answer every request.** If your query returns no rows for a parent, reply `:page([], none)`. A request is only handed out once, and the tree waits for it.
+- **Answer under the very request that was handed out.** Don't rebuild it from the response. A reply under an empty cursor in place of none, or under "docs" for "Docs", is accepted as the reply to another request, and the real one is still owed.
 - **End the pages with none or an empty cursor.** They mean the same, so the empty cursor is never asked for, and a reply for it is accepted and never used. Any other text, even a space, is a cursor.
 - **Retry before you report a failure,** since a failure is final. The pages before it stay in the tree.
 - **Set `is_leaf` on an Item** if the source says that it has no children, and they won't be asked for.
@@ -57,6 +59,37 @@ The tree grows level by level, but the requests don't wait for it. A place is *k
 - After that, only nodes that are in the tree are asked about, and only if the replies so far leave room for their children.
 - Requests for nodes that are in the tree come first, in the tree's order. The rest follow by depth, in any order within one.
 - **Some requests may be wasted.** Asking early reserves nothing. If a slow, shallower reply then takes the room, the early reply goes unused.
+
+### If the batches end early
+If `next_batch` returns none and `is_done()` is false, the load is waiting for a reply. Check `owed()`. A request that's there, and that you aren't still fetching, was dropped or was answered under a different key or cursor. Answer it, and go back to taking batches.
+
+```stet
+import scope/batchtree { Budget, Item, Loader, Request }
+
+fn main() {
+  var loader = Loader.new([Item { key: "Docs", value: 0 }], Budget { max_nodes: 100 })
+  while loader.next_batch(50) is some(batch) {
+    // This is the mistake: the reply goes under a respelled key.
+    for request in batch {
+      loader.receive(Request { parent: request.parent.lower_ascii() }, :page([], none))
+    }
+  }
+
+  Console.print("done: {loader.is_done()}")
+  for request in loader.owed() {
+    Console.print("owed: {request.parent}")
+    loader.receive(request, :page([], none))
+  }
+
+  Console.print("done: {loader.is_done()}")
+}
+```
+```text
+done: false
+owed: Docs
+done: true
+```
+Each owed request is listed once, exactly as it was handed out, in any order. You can ask at any time, even when the load is done, and asking changes nothing. The list includes the requests that you're still fetching, so if you fetch one of those again, its second reply fails with `AlreadyAnswered`.
 
 ## Reading the tree
 A tree has `roots()`, `children(node)`, `parent(node)`, `home(node)`, `gaps()`, `depth_first()`, `outline(label)`, and `nodes`, which lists them level by level. A node has its `key`, `value`, `depth`, `status`, and `position` in `nodes`. Go by the status, and not by whether it has children.
@@ -118,7 +151,7 @@ fn main() {
     101
   11
 ```
-- **Don't drop the requests that are in flight when the load is done.** They're never handed out again, so after a raise the tree may wait for them forever. Answer them, before the raise or after it. Don't report them as failed to be rid of them, since a failure is still final.
+- **Answer the requests that are still owed,** before the raise or after it. A raise hands out nothing again, and the tree may wait for them. If you dropped some when the load was done, get them back from `owed()`. Don't report them as failed to be rid of them, since a failure is still final.
 - **Give both limits,** even to raise just one. A `max_depth` of none removes the depth limit, and it can't be put back. `expand_once` stays as it was.
 - You can raise them at any time, and as often as you like. The same limits again change nothing. If either is lower, the call fails with `LimitLowered`, which has the load's limits, and nothing changes.
 - The tree grows at once, as far as the replies so far allow, so a load that was done may not be any more. Every node keeps its key, value, parent and `position`. Only those at a limit change their status, and one that's still stopped names the limit that stops it now. Call `gaps()` again.
@@ -216,6 +249,7 @@ This holds with `expand_once` on or off, and after any number of raises. A load'
 - Nothing is held back while there are fewer known places than `max_nodes`. Unless a batch is full or the load is done, the first missing page of every known place that needs one has been asked for.
 - The empty cursor is never asked for. A page that gives it is kept as a last page, and all that's said here of pages goes by that.
 - A load never stalls, as long as you answer every request, including those from before a raise. If you have, and `next_batch` returns none, it's done.
+- `owed()` lists exactly the requests that were handed out and have no reply, once each. It's never empty when `next_batch` returns none and the load isn't done.
 - `next_batch`, `receive` and `raise_limits` never loop forever.
 
 **Where the proofs stop**

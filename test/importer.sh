@@ -13,7 +13,7 @@ block() {
     '/^```/ { is_inside = ($0 == opening && ++seen == wanted); next } is_inside' "$package/README.md"
 }
 
-for number in 1 2 3; do
+for number in 1 2 3 4; do
   mkdir "$projects/example$number"
   cd "$projects/example$number"
   stet new . tool empty
