@@ -1,4 +1,4 @@
-import batchtree { Status }
+import batchtree { Budget, Item, Loader, Status }
 import ./helpers { Names, answer, refuse, start }
 
 fn partly_loaded() -> Names {
@@ -42,6 +42,29 @@ test "a line break in a label or a reason doesn't part a node from its mark" {
     Nice post. Thanks, b [failed: 502 Bad Gateway]
 
     """
+}
+
+test "blanks at the start of a label don't make a node look deeper" {
+  labels = ["a", "  b", "\n\tc  d", "e [cycle]"]
+  roots = List.filled_by(4, at => Item<Int, Text> { key: at, value: labels[at], is_leaf: true })
+  loader = Loader.new(roots, Budget { max_nodes: 100 })
+  expect loader.tree().outline(node => node.value) == """
+    a
+    b
+    c  d
+    e [cycle]
+
+    """
+  expect loader.tree().nodes.map(node => node.value[..]) == labels
+}
+
+test "the rarer line breaks become a space too, and the node's own reason keeps them" {
+  line_break = each("\u{b}", "\u{c}", "\u{85}", "\u{2028}", "\u{2029}")
+  reason = "bad{line_break}{line_break}gateway"
+  var loader = start("r")
+  refuse(edit loader, "r", reason)
+  expect loader.tree().outline(_ => "one{line_break}two") == "one two [failed: bad gateway]\n"
+  expect loader.tree().nodes[0].status == :failed(reason)
 }
 
 fn without_spacing(text: Str) -> Text { text.split_in(ascii_set(" \r\n")).join("") }
