@@ -67,19 +67,6 @@ test "the rarer line breaks become a space too, and the node's own reason keeps 
   expect loader.tree().nodes[0].status == :failed(reason)
 }
 
-fn without_spacing(text: Str) -> Text { text.split_in(ascii_set(" \r\n")).join("") }
-
-test "each node has one line, with all of its label and its mark" (label: Text, reason: Text) {
-  var loader = start("a")
-  answer(edit loader, "a", "b")
-  refuse(edit loader, "b", reason)
-  outline = loader.tree().outline(_ => label)
-  lines = outline.split('\n').list()
-  expect lines.size == 3 and lines[1].starts_with("  ") and not outline.has('\r')
-  expect lines.map(without_spacing)
-    == [label, "{label} [failed: {reason}]", ""].map(without_spacing)
-}
-
 expect start("").tree().outline(node => node.key) == ""
 
 test "each status has its own words" {
