@@ -21,6 +21,7 @@ None.
 15. A refused change of the limits leaves the load exactly as it was.
 16. A node that I kept gives the same children, parent and home as the node now at its position.
 17. The owed requests are exactly those that were handed out and have no reply.
+18. An outline has one line for each node.
 
 ## Other rules
 - The last of the node budget goes from left to right, so earlier parents get all of their children before later ones get any.
@@ -33,4 +34,5 @@ None.
 - A child that one parent lists twice is shown twice, since the two may have different values. With `expand_once`, the second is shared.
 - A marked leaf is never a home or shared, and has no gaps, whatever happens to its key elsewhere.
 - Which requests are made may depend on the order of the replies, though the tree doesn't.
-- An outline has one line for each node, so line breaks inside a label or a failure's reason become a space. The node's own value and status keep them.
+- Line breaks at the end of a label or a failure's reason are left out of an outline.
+- A label that's empty or all blanks still has its line, and any mark follows the indent after its usual space.

@@ -110,6 +110,8 @@ A tree has `roots()`, `children(node)`, `parent(node)`, `home(node)`, `gaps()`, 
 
 **You can keep a node** while the load goes on, or across a raise. In a later tree of the same load, `children(node)`, `parent(node)` and `home(node)` answer for the node that's at its `position` now. The kept node's own `status` stays as it was, like the rest of its fields, so read the new one from `tree.nodes[node.position]`. Nodes from any other load aren't supported, and may give wrong answers or panic. So may a node that's newer than the tree you ask.
 
+An outline has one line for each node. A run of line breaks inside a label or a failure's reason becomes one space, and those are CR, LF, a vertical tab, a form feed, U+0085, U+2028 and U+2029. Spaces, tabs and line breaks at the start of a label are left out. The nodes keep their own values and reasons. **Nothing else is escaped,** so a label such as "c [cycle]" can still look like a mark, and one that starts with a no-break space can look indented. If strangers choose the labels, go by the nodes.
+
 A million nodes take a few seconds at most, however deep or shared they are and whatever order the replies come in, and so does finding their gaps. But with both `expand_once` and `max_depth`, keys are gone over again whenever a shorter way to them turns up. The loader keeps every reply until it's dropped. Empty pages use none of the budget, but without `expand_once` they're read again at each of their key's places, so 1,000 of them for a key with 100,000 places take about six seconds.
 
 ## Showing more
@@ -266,5 +268,7 @@ Thousands of random loads are compared with a plain model, with `expand_once` on
 - no request is handed out once the replies so far show that there's no room for it
 - `depth_first()` and `outline(label)` list every node, in order, and the outline marks just the unfinished ones
 - `gaps()` agrees with a search from each node, during the load and after it
+
+That an outline has one line for each node, at its own indent, is tested with random labels and reasons, and with each character up to U+3000.
 
 Speed is only tested too: test/large.stet loads a million nodes in twelve shapes, each with and without a root that's answered last, test/shared.stet loads four more with `expand_once` in three orders of replies, and both find their gaps and time a raise. test/deep.stet times random sources that are tens of thousands of levels deep. test/importer.sh runs each example above in a project of its own.

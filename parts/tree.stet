@@ -95,12 +95,13 @@ pub fn Tree.depth_first(self) -> List<read Node<K, V>> {
 }
 
 // Returns a line for each node, indented by its depth. An unfinished one's says why it stopped.
-// Line breaks inside a label or a failure's reason are shown as a space.
+// Line breaks inside a label or a failure's reason are shown as a space. Spaces, tabs and line
+// breaks at the start of a label are left out, since they would look like more depth.
 pub fn Tree.outline(self, label: fn(Node<K, V>) -> Text) -> Text {
   gaps = if @nodes.any(node => node.status is :shared) { @gaps() } else { [] }
   var text = ""
   for node in @depth_first() {
-    text.add("  ".repeat(node.depth) + on_one_line(label(node)))
+    text.add("  ".repeat(node.depth) + on_one_line(label(node)).trim_start_chars(indents))
     if node.status is :shared and gaps[node.position] {
       text.add(" [shared, has gaps]")
     } else if node.status.is_unfinished() {
@@ -113,8 +114,16 @@ pub fn Tree.outline(self, label: fn(Node<K, V>) -> Text) -> Text {
   text
 }
 
-const line_breaks = ascii_set("\r\n")
+const indents = ascii_set(" \t")
+const ascii_breaks = ascii_set("\r\n\u{b}\u{c}")
+const unicode_breaks: List<Text> = ["\u{85}", "\u{2028}", "\u{2029}"]
 
-fn on_one_line(text: Str) -> Text {
-  text.split_in(line_breaks).filter(line => not line.is_empty()).join(" ")
+// Few texts have a line break, so this looks for one before it makes a copy.
+fn on_one_line(take text: Text) -> Text {
+  for line_break in unicode_breaks {
+    if text.contains(line_break) { text = text.replace(line_break, "\n") }
+  }
+
+  if text.find_in(ascii_breaks) is none { return text }
+  text.split_in(ascii_breaks).filter(line => not line.is_empty()).join(" ")
 }
