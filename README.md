@@ -112,7 +112,7 @@ A tree has `roots()`, `children(node)`, `parent(node)`, `home(node)`, `gaps()`, 
 
 An outline has one line for each node. A run of line breaks inside a label or a failure's reason becomes one space, and those are CR, LF, a vertical tab, a form feed, U+0085, U+2028 and U+2029. Spaces, tabs and line breaks at the start of a label are left out. The nodes keep their own values and reasons. **Nothing else is escaped,** so a label such as "c [cycle]" can still look like a mark, and one that starts with a no-break space can look indented. If strangers choose the labels, go by the nodes.
 
-A million nodes take a few seconds at most, however deep or shared they are and whatever order the replies come in, and so does finding their gaps. But with both `expand_once` and `max_depth`, keys are gone over again whenever a shorter way to them turns up. The loader keeps every reply until it's dropped. Empty pages use none of the budget, but without `expand_once` they're read again at each of their key's places, so 1,000 of them for a key with 100,000 places take about six seconds.
+A million nodes take a few seconds at most, however deep or shared they are and whatever order the replies come in, and so does finding their gaps. But with both `expand_once` and `max_depth` they can take a minute or more, as "The cost of a depth limit" says. The loader keeps every reply until it's dropped. Empty pages use none of the budget, but without `expand_once` they're read again at each of their key's places, so 1,000 of them for a key with 100,000 places take about six seconds.
 
 ## Showing more
 To show more of a tree, raise the limits of the load that you have, and go back to taking batches. No page is fetched again.
@@ -211,6 +211,21 @@ fully known: log
 - **A loop that runs between branches may show only as shared places.** If the root lists b and c, and each of those lists the other, no node is a `:cycle`. So a tree with no cycles doesn't show that the source has no loops.
 - A key's children count once among the known places, if any known, unmarked place of it is above `max_depth`. A late reply may give a key a shallower place, and so make it, or keys below it, due after all. A shared place holds no room for children. The tree's own requests still come first, and the rest come in any order.
 
+### The cost of a depth limit
+With both `expand_once` and `max_depth`, keys are gone over again whenever a shorter way to them turns up. If you answer the newest request first, the long ways are found first, so **a generous limit costs the most, even if it cuts nothing.** Say that 250,000 keys each list four at random, which makes a tree of about a million nodes that's only 15 deep, and that you take every batch after each reply.
+
+| `max_depth` | Answering first | Time |
+|-|-|-|
+| none | the newest request | about 1 s |
+| 30 | the newest request | about 2 s |
+| 100 | the newest request | about 8 s |
+| 1,000 | the newest request | about 60 s |
+| 1,000 | the oldest request | about 1 s |
+
+To avoid the cost, do either of these:
+- Leave `max_depth` out, if it's only a safety net. `max_nodes` already bounds the tree, and loops end by themselves.
+- Answer the oldest requests first, from a queue and not a stack. Answering each batch in full before you take the next, as the examples do, is about as fast.
+
 ## Gaps
 A shared place may lead to a failure elsewhere. `tree.gaps()` says which nodes have *gaps*, with the option on or off, during the load or after it. It goes over the whole tree, so call it once, and look up each node by `gaps[node.position]`.
 
@@ -271,4 +286,4 @@ Thousands of random loads are compared with a plain model, with `expand_once` on
 
 That an outline has one line for each node, at its own indent, is tested with random labels and reasons, and with each character up to U+3000.
 
-Speed is only tested too: test/large.stet loads a million nodes in twelve shapes, each with and without a root that's answered last, test/shared.stet loads four more with `expand_once` in three orders of replies, and both find their gaps and time a raise. test/deep.stet times random sources that are tens of thousands of levels deep. test/importer.sh runs each example above in a project of its own.
+Speed is only tested too: test/large.stet loads a million nodes in twelve shapes, each with and without a root that's answered last, test/shared.stet loads four more with `expand_once` in three orders of replies, and both find their gaps and time a raise. test/deep.stet times random sources that are tens of thousands of levels deep. The times for a depth limit were measured by hand. test/importer.sh runs each example above in a project of its own.
