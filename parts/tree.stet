@@ -52,11 +52,9 @@ pub data Tree<K: Key + Copy + Owned, V: Copy + Owned> {
 
 pub fn Tree.roots(self) -> [Node<K, V>] { @nodes[..@root_count] }
 
-// The next three go by the node's position alone, so it may be one that was kept from an earlier
-// tree of the same load. The rest of such a node may be out of date.
-
-// Returns the children that are in the tree. The status of the node that's at this position now
-// says whether that's all of them.
+// Returns the children that are in the tree. The status at the node's position says whether that's
+// all of them. Like `parent` and `home`, this goes by the position alone, so the node may be one
+// that was kept from an earlier tree of the same load.
 pub fn Tree.children(self, node: Node<K, V>) -> [Node<K, V>] {
   from self
 
