@@ -200,6 +200,8 @@ pub fn Loader.next_batch(edit self, max_size: BatchSize) -> List<Request<K>>? {
     invariant are_in_flight(@in_flight, @asked + batch, @replies)
     invariant every any_request: Request<K> { (@asked + batch).count_of(any_request) <= 1 }
     invariant every offered in @planner.asked { (@asked + batch).has(offered) }
+
+    // So far, the batch has only the planner's own unanswered requests.
     invariant every added in batch { @planner.asked.has(added) and not @replies.has(added) }
 
     if @in_flight.add(request) { batch.push(request) }

@@ -60,6 +60,8 @@ pub fn Planner.next(
   if growth.needs() is none { return none }
   loop {
     decreases growth.tree.nodes.size - @horizon
+
+    // The forecast stays true, whichever way the horizon moves.
     invariant if was_sound { @is_sound(growth, replies) }
 
     spec start = @horizon

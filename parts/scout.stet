@@ -94,6 +94,8 @@ pub fn Scout.next(edit self, replies: Map<Request<K>, Reply<K, V>>) -> Request<K
   while @due.pop(is_shallower) is some(due) {
     decreases @due.size
     invariant if was_sound { @has_true_queue(replies) }
+
+    // Skipping a request that has its reply loses no key's missing page.
     invariant if (old self).is_caught_up(replies) {
       every key: K { @is_waiting_on(key, replies) }
     }

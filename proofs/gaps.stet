@@ -23,6 +23,7 @@ pub proof fn nothing_is_missing_below<K: Key + Copy + Owned, V: Copy + Owned>(
     }
   }
 
+  // A node is marked just when the item that it was made from is.
   marks_are_kept(loader)
   if nodes[at].status is :leaf | :complete {
     finished_shows_all(loader, at, pages, gaps)
