@@ -68,6 +68,11 @@ test "a second reply to a request is refused" {
   expect keys(loader) == "a b c"
 }
 
+test "a load whose roots don't fit is refused" {
+  expect start("a b c", max_nodes: 2) fails refusal
+    and "{refusal}" == "there are 3 roots, but max_nodes is 2"
+}
+
 test "nothing is asked for once the tree is full" {
   var loader = start("a b c", max_nodes: 4)
   expect ask(edit loader, 1) == "a"

@@ -1,5 +1,6 @@
 // A load says which requests it has handed out and had no reply to.
-import ./helpers { answer, ask, keys, owed, refuse, start }
+import batchtree { LimitLowered }
+import ./helpers { answer, ask, keys, owed, refuse, start, statuses }
 
 test "a request that was dropped before a raise is still owed, and isn't handed out again" {
   var loader = start("p q", max_nodes: 3)
@@ -33,4 +34,15 @@ test "a request that was made early is owed too, and a failure settles it" {
   expect ask(edit loader) == "c" and keys(loader) == "a b" and owed(loader) == "a c"
   refuse(edit loader, "c", "gone")
   expect owed(loader) == "a"
+}
+
+test "a refused reply and a refused limit leave the tree and what's owed as they were" {
+  var loader = start("a b")
+  expect ask(edit loader) == "a b"
+  refuse(edit loader, "a", "timeout")
+  expect answer(edit loader, "a", "x") fails refusal
+    and "{refusal}" == "that request already has a reply"
+  expect loader.raise_limits(50, none) fails LimitLowered { .. }
+  expect statuses(loader) == [:failed("timeout"), :loading]
+  expect loader.next_batch(100) is none and owed(loader) == "b"
 }

@@ -1,4 +1,4 @@
-import ./helpers { answer, ask, items, keys, refuse, start, statuses }
+import ./helpers { answer, ask, items, keys, refuse, start, statuses, without_gaps }
 
 test "the next pages of several parents are fetched together" {
   var loader = start("a b")
@@ -97,6 +97,20 @@ test "a loop back to the first page is only seen when a cursor repeats" {
   expect ask(edit loader) == "a@1 b c"
   answer(edit loader, "a@1", "b", next: "2")
   expect keys(loader) == "a b c b" and statuses(loader)[0] == :repeated_cursor
+}
+
+test "a source that ends by giving its cursor back is only complete if that's passed as none" {
+  var repeated = start("r")
+  answer(edit repeated, "r", "x.", next: "end")
+  var ended = copy repeated
+
+  answer(edit repeated, "r@end", "", next: "end")
+  expect repeated.is_done() and statuses(repeated) == [:repeated_cursor, :leaf]
+  expect without_gaps(repeated) == "x"
+
+  answer(edit ended, "r@end", "")
+  expect ended.is_done() and statuses(ended) == [:complete, :leaf]
+  expect without_gaps(ended) == "r x"
 }
 
 test "a failure is shown wherever its key is, and the rest goes on loading" {

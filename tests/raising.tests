@@ -1,7 +1,7 @@
 // A load goes on when its limits are raised.
 import batchtree { LimitLowered }
 import ./helpers {
-  answer, ask, diamond, finish, fork, keys, outline, refuse, start, start_once, statuses,
+  answer, ask, diamond, finish, fork, keys, outline, owed, refuse, start, start_once, statuses,
   without_gaps,
 }
 
@@ -29,6 +29,18 @@ test "a page that was cut gives the rest of its children at once" {
       c
 
     """
+}
+
+test "raising a copy's limits leaves the original as it was" {
+  var original = start("r", max_nodes: 3)
+  _ = finish(edit original, fork)
+  var raised = copy original
+  raised.raise_limits(10, none)
+  _ = finish(edit raised, fork)
+  expect keys(raised) == "r a b c x" and without_gaps(raised) == "r a b c x"
+  expect original.is_done() and keys(original) == "r a b"
+  expect statuses(original) == [:node_limit, :node_limit, :node_limit]
+  expect original.next_batch(100) is none and owed(original) == ""
 }
 
 test "the depth limit can be raised, and then removed" {
@@ -112,6 +124,14 @@ test "a load that was full of roots can start" {
   loader.raise_limits(5, none)
   expect finish(edit loader, key => if key == "r" { "a" } else { "" }) == ["r", "a"]
   expect keys(loader) == "r a" and statuses(loader) == [:complete, :leaf]
+}
+
+test "a load with no roots is still done after a raise" {
+  var loader = start("", max_nodes: 0)
+  expect loader.is_done()
+  loader.raise_limits(10, none)
+  expect loader.is_done() and loader.next_batch(100) is none
+  expect owed(loader) == "" and outline(loader) == ""
 }
 
 test "a lower limit is refused, and the same limits change nothing" {

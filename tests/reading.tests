@@ -1,5 +1,5 @@
 import batchtree { Budget, Item, Loader, Status }
-import ./helpers { Names, answer, refuse, start }
+import ./helpers { Names, answer, outline, refuse, start }
 
 fn partly_loaded() -> Names {
   var loader = start("a b")
@@ -31,6 +31,13 @@ test "an outline marks the unfinished branches, and no others" {
     b [failed: forbidden]
 
     """
+}
+
+test "a failure with an empty reason is still a failure" {
+  var loader = start("r")
+  refuse(edit loader, "r", "")
+  expect loader.is_done() and loader.tree().nodes[0].status.is_unfinished()
+  expect loader.tree().gaps() == [true] and outline(loader) == "r [failed: ]\n"
 }
 
 test "a line break in a label or a reason doesn't part a node from its mark" {

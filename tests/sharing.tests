@@ -1,5 +1,5 @@
 // With `expand_once`, only a key's home gets its children.
-import batchtree { Item, Request }
+import batchtree { Budget, Item, Loader, Request }
 import ./helpers {
   Names, answer, ask, finish, keys, outline, start, start_once, statuses, without_gaps,
 }
@@ -107,4 +107,30 @@ test "a shared place holds no room for children" {
   answer(edit loader, "c", "", next: "2")
   answer(edit loader, "b", "d. e.")
   expect ask(edit loader) == "c@2"
+}
+
+fn releases(keys: [(Text, Int)]) -> List<Item<(Text, Int), Int>> {
+  keys.map(key => Item { key, value: 0 })
+}
+
+test "keys that are pairs are only shared if both halves match" {
+  var loader = Loader.new(releases([("app", 1)]), Budget { max_nodes: 100, expand_once: true })
+  var batches = List<List<(Text, Int)>>()
+  while loader.next_batch(100) is some(batch) {
+    batches.push(batch.map(request => request.parent))
+    for request in batch {
+      is_app = request.parent == ("app", 1)
+      children = if is_app { releases([("log", 1), ("log", 2), ("log", 1)]) } else { [] }
+      loader.receive(request, :page(children, none))
+    }
+  }
+
+  expect batches == [[("app", 1)], [("log", 1), ("log", 2)]]
+  expect loader.tree().outline(node => "{node.key.0} {node.key.1}") == """
+    app 1
+      log 1
+      log 2
+      log 1 [shared]
+
+    """
 }
