@@ -61,13 +61,7 @@ spec fn Scout.has_added(self, end: Int) -> Bool {
 
 // The key's missing page has no reply, and has been queued or offered.
 spec fn Scout.is_waiting_on(self, key: K, replies: Map<Request<K>, Reply<K, V>>) -> Bool {
-  if @missing_page(key) is some(request) {
-    not replies.has(request) and @times_planned(request) > 0
-  }
-}
-
-spec fn Scout.times_planned(self, request: Request<K>) -> Int {
-  @offered.count_of(request) + @due.items().count(due => due.request == request)
+  @queue.is_waiting_on(@missing_page(key), replies)
 }
 
 // No known place has been overlooked. Each open place has a child for every item in its key's pages
@@ -82,11 +76,8 @@ pub spec fn Scout.is_covered_by(
   every place in @places {
     if place.is_open {
       @listings.get(place.key) is some(listing)
-        and is_all_so_far(listing.pager.pages, place.key, replies)
-        and place.child_count == item_count(listing.pager.pages)
-        and if goes_on(listing.pager.pages) {
-          asked.has(Request { parent: place.key, cursor: cursor_after(listing.pager.pages) })
-        }
+        and listing.known.is_covered_by(place.key, asked, replies)
+        and place.child_count == listing.known.children.size
     }
   }
 }
@@ -98,7 +89,7 @@ pub proof fn idle_has_covered<K: Key + Copy + Owned, V: Copy + Owned>(
 ) {
   require scout.is_sound(replies) and scout.is_caught_up(replies)
   require scout.known_count() < scout.budget.max_nodes and scout.work_left() == 0
-  require every request in scout.offered { asked.has(request) }
+  require every request in scout.queue.offered { asked.has(request) }
 
   claim scout.is_covered_by(asked, replies)
 }

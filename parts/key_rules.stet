@@ -11,7 +11,7 @@ spec fn Scout.has_true_keys(self) -> Bool {
 }
 
 spec fn Scout.is_counted(self) -> Bool {
-  @listed_count == @roots.size + @listings.values().sum(listing => listing.children.size)
+  @listed_count == @roots.size + @listings.values().sum(listing => listing.known.children.size)
 }
 
 spec fn Scout.is_above_limit(self, depth: Int) -> Bool {
@@ -28,7 +28,7 @@ spec fn Scout.is_known(self, key: K, depth: Int) -> Bool {
 spec fn Scout.lists(self, parent: K, key: K, depth: Int) -> Bool {
   @listings.get(parent) is some(listing)
     and listing.depth < depth
-    and any child in listing.children { child.key == key and not child.is_leaf }
+    and any child in listing.known.children { child.key == key and not child.is_leaf }
 }
 
 spec fn Scout.are_known(self, level: [Child<K>], depth: Int) -> Bool {
@@ -51,7 +51,7 @@ spec fn Scout.has_reached_all_but(self, level: [Child<K>], below: [Child<K>], de
   })
     and every key: K {
       if @listings.get(key) is some(listing) {
-        every child in listing.children {
+        every child in listing.known.children {
           @will_reach(child, listing.depth + 1, level, below, depth)
         }
       }
@@ -78,13 +78,7 @@ spec fn Scout.are_keys_covered_by(
   replies: Map<Request<K>, Reply<K, V>>,
 ) -> Bool {
   @has_reached_all_but([], [], 0) and every key: K {
-    if @listings.get(key) is some(listing) {
-      is_all_so_far(listing.pager.pages, key, replies)
-        and is_copy_of(listing.children, all_items(listing.pager.pages))
-        and if goes_on(listing.pager.pages) {
-          asked.has(Request { parent: key, cursor: cursor_after(listing.pager.pages) })
-        }
-    }
+    if @listings.get(key) is some(listing) { listing.known.is_covered_by(key, asked, replies) }
   }
 }
 
@@ -93,8 +87,8 @@ spec fn Scout.has_followed(self, before: Scout<K, V>, key: K) -> Bool {
   @listings.get(key) is some(now)
     and before.listings.get(key) is some(was)
     and now.depth == was.depth
-    and was.children.is_prefix_of(now.children)
-    and @listed_count - before.listed_count == now.children.size - was.children.size
+    and was.known.children.is_prefix_of(now.known.children)
+    and @listed_count - before.listed_count == now.known.children.size - was.known.children.size
     and every other: K {
       other == key or identical(@listings.get(other), before.listings.get(other))
     }
@@ -105,7 +99,7 @@ spec fn Scout.has_visited(self, before: Scout<K, V>, key: K, depth: Int) -> Bool
   @listings.get(key) is some(now)
     and now.depth == depth
     and (if before.listings.get(key) is some(was) {
-      depth < was.depth and identical(now.children, was.children)
+      depth < was.depth and identical(now.known.children, was.known.children)
     })
     and every other: K {
       other == key or identical(@listings.get(other), before.listings.get(other))
@@ -128,7 +122,7 @@ proof fn knowledge_grows<K: Key + Copy + Owned, V: Copy + Owned>(
     if before.listings.get(key) is some(was) {
       after.listings.get(key) is some(now)
         and now.depth <= was.depth
-        and was.children.is_prefix_of(now.children)
+        and was.known.children.is_prefix_of(now.known.children)
     }
   }
 
@@ -140,7 +134,7 @@ proof fn children_are_known<K: Key + Copy + Owned, V: Copy + Owned>(scout: Scout
 
   spec listing = scout.listings[key]
 
-  claim scout.are_known(listing.children, listing.depth + 1)
+  claim scout.are_known(listing.known.children, listing.depth + 1)
 }
 
 proof fn visit_keeps_track<K: Key + Copy + Owned, V: Copy + Owned>(
@@ -157,7 +151,7 @@ proof fn visit_keeps_track<K: Key + Copy + Owned, V: Copy + Owned>(
 
   claim after.has_reached_all_but(
     level[number + 1..],
-    below + after.listings[level[number].key].children,
+    below + after.listings[level[number].key].known.children,
     depth,
   )
 }

@@ -14,9 +14,9 @@ fn Scout.reach_new_children(edit self, key: K, replies: Map<Request<K>, Reply<K,
   claim if was_sound { @is_sound(replies) }
   claim if was_on_track { @is_caught_up(replies) }
 
-  had = @listings[key].children.size
+  had = @listings[key].known.children.size
   _ = @follow(key, replies)
-  found = copy @listings[key].children[had..]
+  found = copy @listings[key].known.children[had..]
   depth = @listings[key].depth + 1
   proof knowledge_grows(old self, self)
   proof children_are_known(self, key)
@@ -88,7 +88,7 @@ fn Scout.visit_level(
     spec before = self
     if not child.is_leaf and @visit_key(child.key, depth, replies) {
       proof if was_on_track { visit_keeps_track(before, self, level, number, below, depth) }
-      below.extend(@listings[child.key].children)
+      below.extend(@listings[child.key].known.children)
     }
   }
 
@@ -115,7 +115,7 @@ fn Scout.visit_key(edit self, key: K, depth: Size, replies: Map<Request<K>, Repl
   }
 
   edit listing = @listings.get(key) else {
-    @listings[key] = Listing { pager: Pager.new(key), depth }
+    @listings[key] = Listing { known: KnownPages.new(key), depth }
     _ = @follow(key, replies)
     return true
   }

@@ -6,14 +6,12 @@
 part coverage_rules, key_rules, key_scout, scout_rules
 
 import ./growth { Budget }
+import ./known_pages { Child, KnownPages, child_of }
 import ./number_set { NumberSet }
 import ./numbering { Numbering }
-import ./pager { Pager }
-import ./paging { all_items, cursor_after, goes_on, has_no_empty_cursor, is_all_so_far, item_count }
+import ./paging { has_no_empty_cursor }
+import ./scout_queue { ScoutQueue }
 import ./source { Item, Reply, Request }
-
-// An item without the caller's value.
-type Child<K: Key + Copy + Owned> { key: K, is_leaf: Bool }
 
 type Place<K: Key + Copy + Owned> {
   key: K,
@@ -27,14 +25,11 @@ type Place<K: Key + Copy + Owned> {
 
 // One key's pages, and the open places that use them.
 type Listing<K: Key + Copy + Owned, V: Copy + Owned> {
-  pager: Pager<K, V>,
-  children: List<Child<K>> = [],
+  known: KnownPages<K, V>,
   places: List<Size> = [],
   // That of its shallowest place. With `expand_once` and no depth limit, it's that of its first.
   depth: Size,
 }
-
-type Due<K: Key + Copy + Owned> { depth: Size, request: Request<K> }
 
 pub type Scout<K: Key + Copy + Owned, V: Copy + Owned> {
   pub readonly budget: Budget,
@@ -43,10 +38,8 @@ pub type Scout<K: Key + Copy + Owned, V: Copy + Owned> {
   listings: Map<K, Listing<K, V>> = Map(),
   listed_count: Size,  // The roots, and the children of each listing once.
   numbering: Numbering<K> = Numbering.new(),
-  due: Heap<Due<K>> = Heap(),
+  pub readonly queue: ScoutQueue<K> = ScoutQueue.new(),
   pub readonly roots: ProofOnly<List<Item<K, V>>>,
-  // All that `next` has returned.
-  pub readonly offered: ProofOnly<List<Request<K>>> = proof_only([]),
 }
 
 pub fn Scout.new(
@@ -55,7 +48,7 @@ pub fn Scout.new(
   replies: Map<Request<K>, Reply<K, V>>,
 ) -> Scout<K, V> {
   claim result.budget == budget and identical(result.roots, roots)
-  claim result.is_sound(replies) and result.is_caught_up(replies) and result.offered.size == 0
+  claim result.is_sound(replies) and result.is_caught_up(replies) and result.queue.offered.size == 0
 
   var scout = Scout<K, V> { budget, listed_count: roots.size, roots: proof_only(roots) }
   if budget.expand_once {
@@ -81,7 +74,8 @@ pub fn Scout.next(edit self, replies: Map<Request<K>, Reply<K, V>>) -> Request<K
   claim terminates
   claim if was_sound { @is_sound(replies) }
   claim if (old self).is_caught_up(replies) { @is_caught_up(replies) }
-  claim @offered == if result is some(request) { old @offered + [request] } else { old @offered }
+  claim @queue.offered
+    == if result is some(request) { old @queue.offered + [request] } else { old @queue.offered }
   claim if result is none and @has_room() { @work_left() == 0 }
   claim if result is some(request) {
     not replies.has(request) and @work_left() < (old self).work_left()
@@ -90,23 +84,7 @@ pub fn Scout.next(edit self, replies: Map<Request<K>, Reply<K, V>>) -> Request<K
   claim if was_sound and result is some(request) { @is_wanted(request, replies) }
   claim if was_sound and has_no_empty_cursor(replies) { result?.cursor != "" }
 
-  if not @has_room() { return none }
-  while @due.pop(is_shallower) is some(due) {
-    decreases @due.size
-    invariant if was_sound { @has_true_queue(replies) }
-
-    // Skipping a request that has its reply loses no key's missing page.
-    invariant if (old self).is_caught_up(replies) {
-      every key: K { @is_waiting_on(key, replies) }
-    }
-
-    if not replies.has(due.request) {
-      @offered = proof_only(@offered + [due.request])
-      return due.request
-    }
-  }
-
-  none
+  if @has_room() { @queue.next(replies) } else { none }
 }
 
 // Call this once a request's reply is in `replies`, since it may make more places known.
@@ -118,13 +96,13 @@ pub fn Scout.note_reply(edit self, request: Request<K>, replies: Map<Request<K>,
   claim if was_sound { @is_sound(replies) }
   claim if was_caught_up { @is_caught_up(replies) }
 
-  if not @has_room() or @listings.get(request.parent)?.pager.missing != request { return }
+  if not @has_room() or @listings.get(request.parent)?.known.pager.missing != request { return }
   if @budget.expand_once { return @reach_new_children(request.parent, replies) }
 
   // A key may have very many places, so they aren't told of an empty page that isn't the last.
   has_gained = @follow(request.parent, replies)
   listing = @listings[request.parent]
-  if has_gained or listing.pager.missing is none {
+  if has_gained or listing.known.pager.missing is none {
     waiting = copy listing.places
     for number, at in waiting {
       invariant if was_sound { @is_sound(replies) }
@@ -188,7 +166,7 @@ fn Scout.join_listing(edit self, at: Size, replies: Map<Request<K>, Reply<K, V>>
   key = copy @places[at].key
   depth = @places[at].depth
   edit listing = @listings.get(key) else {
-    @listings[key] = Listing { pager: Pager.new(key), places: [at], depth }
+    @listings[key] = Listing { known: KnownPages.new(key), places: [at], depth }
     _ = @follow(key, replies)
     return
   }
@@ -196,7 +174,7 @@ fn Scout.join_listing(edit self, at: Size, replies: Map<Request<K>, Reply<K, V>>
   listing.places.push(at)
   if depth < listing.depth {
     listing.depth = depth
-    if listing.pager.missing is some(request) { @due.push(Due { depth, request }, is_shallower) }
+    if listing.known.pager.missing is some(request) { @queue.push(request, depth) }
   }
 }
 
@@ -224,14 +202,10 @@ fn Scout.follow(edit self, key: K, replies: Map<Request<K>, Reply<K, V>>) -> Boo
   claim if (old self).is_counted() { @is_counted() }
 
   edit listing = @listings[key]
-  found = listing.pager.follow(key, replies)
-  @listed_count += found.size
-  listing.children.append(found.map(item => child_of(item)))
-  if listing.pager.missing is some(request) {
-    @due.push(Due { depth: listing.depth, request }, is_shallower)
-  }
-
-  not found.is_empty()
+  gained = listing.known.follow(key, replies)
+  @listed_count += gained
+  if listing.known.pager.missing is some(request) { @queue.push(request, listing.depth) }
+  gained > 0
 }
 
 // Gives an open place the children that its key has gained since it last had any.
@@ -250,8 +224,8 @@ fn Scout.add_children(edit self, at: Size) {
 
   if not @has_room() { return }
   listing = @listings[@places[at].key]
-  has_ended = listing.pager.missing is none
-  children = copy listing.children[@places[at].child_count..]
+  has_ended = listing.known.pager.missing is none
+  children = copy listing.known.children[@places[at].child_count..]
   above = if children.is_empty() { NumberSet.empty } else { @keys_above_children(at) }
   for number, child in children {
     invariant if was_ready { @is_linked() }
@@ -310,9 +284,3 @@ fn Scout.place(edit self, child: Child<K>, parent: Size?, above: NumberSet) {
     origin: proof_only(origin),
   })
 }
-
-fn child_of<K: Key + Copy + Owned, V: Copy + Owned>(item: Item<K, V>) -> Child<K> {
-  Child { key: item.key, is_leaf: item.is_leaf }
-}
-
-fn is_shallower<K: Key + Copy + Owned>(a: Due<K>, b: Due<K>) -> Bool { a.depth < b.depth }

@@ -35,26 +35,26 @@ pub spec fn Scout.is_wanted(
     } else {
       listing.places.first() is some(at) and @is_open(at, request.parent)
     })
-    and is_all_so_far(listing.pager.pages, request.parent, replies)
-    and goes_on(listing.pager.pages)
-    and request.cursor == cursor_after(listing.pager.pages)
+    and listing.known.is_next(request, replies)
 }
 
 pub spec fn Scout.known_count(self) -> Int {
   if @budget.expand_once { @listed_count } else { @places.size }
 }
 
-pub spec fn Scout.work_left(self) -> Int { @due.size }
+pub spec fn Scout.work_left(self) -> Int { @queue.size() }
 
 // What's queued has been answered, or is the page that its key is missing.
 spec fn Scout.has_true_queue(self, replies: Map<Request<K>, Reply<K, V>>) -> Bool {
-  every due in @due.items() {
-    replies.has(due.request) or @missing_page(due.request.parent) == due.request
+  every request: Request<K> {
+    if @queue.holds(request) {
+      replies.has(request) or @missing_page(request.parent) == request
+    }
   }
 }
 
 spec fn Scout.missing_page(self, key: K) -> Request<K>? {
-  if @listings.get(key) is some(listing) { listing.pager.missing } else { none }
+  if @listings.get(key) is some(listing) { listing.known.pager.missing } else { none }
 }
 
 spec fn Scout.is_linked(self) -> Bool {
@@ -111,8 +111,8 @@ spec fn Scout.knows_ancestors(self) -> Bool {
 
 spec fn Scout.is_finished(self, place: Place<K>) -> Bool {
   @listings.get(place.key) is some(listing)
-    and listing.pager.missing is none
-    and place.child_count == listing.children.size
+    and listing.known.pager.missing is none
+    and place.child_count == listing.known.children.size
 }
 
 // A key only has a listing on behalf of its open places.
@@ -130,24 +130,12 @@ spec fn Scout.is_open(self, at: Int, key: K) -> Bool {
 
 spec fn Scout.has_true_listings(self, replies: Map<Request<K>, Reply<K, V>>) -> Bool {
   every key: K {
-    if @listings.get(key) is some(listing) {
-      listing.pager.is_true(key, replies)
-        and is_copy_of(listing.children, all_items(listing.pager.pages))
-    }
-  }
-}
-
-spec fn is_copy_of<K: Key + Copy + Owned, V: Copy + Owned>(
-  children: [Child<K>],
-  items: [Item<K, V>],
-) -> Bool {
-  children.size == items.size and every number, child in children {
-    child.key == items[number].key and child.is_leaf == items[number].is_leaf
+    if @listings.get(key) is some(listing) { listing.known.is_true(key, replies) }
   }
 }
 
 spec fn Scout.children_of(self, key: K) -> List<Child<K>> {
-  if @listings.get(key) is some(listing) { listing.children } else { [] }
+  if @listings.get(key) is some(listing) { listing.known.children } else { [] }
 }
 
 // The keys of this place and of those above it, from the root down.
