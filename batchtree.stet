@@ -104,7 +104,7 @@ pub type Loader<K: Key + Copy + Owned, V: Copy + Owned> {
   claim every method except [next_batch] { @asked == old @asked }
   claim are_in_flight(@in_flight, @asked, @replies)
   claim every request in @planner.asked { @asked.has(request) }
-  claim every request in @scout.queue.offered { @asked.has(request) }
+  claim every request in @scout.offered() { @asked.has(request) }
 
   // The planner knows each key's first missing page, and how much room its replies will take.
   claim @planner.is_sound(@growth, @replies) and adds_up(@growth)
@@ -112,7 +112,7 @@ pub type Loader<K: Key + Copy + Owned, V: Copy + Owned> {
   // The scout's places are all known from these roots and replies, and none is counted twice.
   claim @scout.is_sound(@replies)
   claim @scout.is_caught_up(@replies)
-  claim @scout.budget == @growth.budget and identical(@scout.roots, @roots)
+  claim @scout.budget() == @growth.budget and identical(@scout.roots(), @roots)
 
   // The budgets are never exceeded.
   claim @growth.tree.nodes.size <= @growth.budget.max_nodes
@@ -221,7 +221,7 @@ pub fn Loader.next_batch(edit self, max_size: BatchSize) -> List<Request<K>>? {
   while batch.size < max_size and @scout.next(@replies) is some(request) {
     decreases @scout.work_left()
     invariant @scout.is_sound(@replies) and @scout.is_caught_up(@replies)
-    invariant every offered in @scout.queue.offered { (@asked + batch).has(offered) }
+    invariant every offered in @scout.offered() { (@asked + batch).has(offered) }
     invariant are_in_flight(@in_flight, @asked + batch, @replies)
     invariant every any_request: Request<K> { (@asked + batch).count_of(any_request) <= 1 }
     invariant every offered in @planner.asked { (@asked + batch).has(offered) }

@@ -1,176 +1,107 @@
-// The terms that Scout's claims use. None of this is compiled.
+// The terms that Scout's claims use. Each kind of scout defines them for itself, and this chooses
+// between the two. None of this is compiled.
 part of scout
 
-// How a place became known: it's the item with this number among the roots or its parent's
-// children.
-spec type Origin<K: Key + Copy + Owned> {
-  is_leaf: Bool,
-  parent: Size?,
-  number: Int,
-  ancestors: List<K>,  // The keys above it, from the root down.
+pub spec fn Scout.budget(self) -> Budget {
+  match self {
+    :by_place(scout) => scout.budget
+    :by_key(scout) => scout.budget
+  }
 }
 
-// What holds between one call and the next.
+pub spec fn Scout.roots(self) -> List<Item<K, V>> {
+  match self {
+    :by_place(scout) => scout.roots
+    :by_key(scout) => scout.roots
+  }
+}
+
+spec fn Scout.has_same_load(self, other: Scout<K, V>) -> Bool {
+  @budget() == other.budget() and identical(@roots(), other.roots())
+}
+
+// All that `next` has returned.
+pub spec fn Scout.offered(self) -> List<Request<K>> {
+  match self {
+    :by_place(scout) => scout.queue.offered
+    :by_key(scout) => scout.queue.offered
+  }
+}
+
+pub spec fn Scout.work_left(self) -> Int {
+  match self {
+    :by_place(scout) => scout.queue.size()
+    :by_key(scout) => scout.queue.size()
+  }
+}
+
+pub spec fn Scout.known_count(self) -> Int {
+  match self {
+    :by_place(scout) => scout.known_count()
+    :by_key(scout) => scout.known_count()
+  }
+}
+
+// It's the kind that the budget calls for, and what it knows follows from the roots and replies.
 pub spec fn Scout.is_sound(self, replies: Map<Request<K>, Reply<K, V>>) -> Bool {
-  @has_true_listings(replies)
-    and @has_true_queue(replies)
-    and if @budget.expand_once {
-      @has_true_keys()
-    } else {
-      @is_linked() and @roots.size <= @places.size
-    }
+  match self {
+    :by_place(scout) => not scout.budget.expand_once and scout.is_sound(replies)
+    :by_key(scout) => scout.budget.expand_once and scout.is_sound(replies)
+  }
 }
 
-// There's room for all that's known, an open place has this key, and this is the first of its pages
-// that's missing. None of those before it was the last, failed, or led back to another.
+// While there's room, it has found all that's known, and queued or offered each missing page.
+pub spec fn Scout.is_caught_up(self, replies: Map<Request<K>, Reply<K, V>>) -> Bool {
+  match self {
+    :by_place(scout) => scout.is_caught_up(replies)
+    :by_key(scout) => scout.is_caught_up(replies)
+  }
+}
+
+// The same, but this request's reply may not have been noted yet.
+pub spec fn Scout.is_caught_up_except(
+  self,
+  request: Request<K>,
+  replies: Map<Request<K>, Reply<K, V>>,
+) -> Bool {
+  match self {
+    :by_place(scout) => scout.is_caught_up_except(request, replies)
+    :by_key(scout) => scout.is_caught_up_except(request, replies)
+  }
+}
+
+// There's room for all that's known, and this is the first missing page of a known place.
 pub spec fn Scout.is_wanted(
   self,
   request: Request<K>,
   replies: Map<Request<K>, Reply<K, V>>,
 ) -> Bool {
-  @known_count() < @budget.max_nodes
-    and @listings.get(request.parent) is some(listing)
-    and (if @budget.expand_once {
-      @is_above_limit(listing.depth) and @is_known(request.parent, listing.depth)
-    } else {
-      listing.places.first() is some(at) and @is_open(at, request.parent)
-    })
-    and listing.known.is_next(request, replies)
-}
-
-pub spec fn Scout.known_count(self) -> Int {
-  if @budget.expand_once { @listed_count } else { @places.size }
-}
-
-pub spec fn Scout.work_left(self) -> Int { @queue.size() }
-
-// What's queued has been answered, or is the page that its key is missing.
-spec fn Scout.has_true_queue(self, replies: Map<Request<K>, Reply<K, V>>) -> Bool {
-  every request: Request<K> {
-    if @queue.holds(request) {
-      replies.has(request) or @missing_page(request.parent) == request
-    }
+  match self {
+    :by_place(scout) => scout.is_wanted(request, replies)
+    :by_key(scout) => scout.is_wanted(request, replies)
   }
 }
 
-spec fn Scout.missing_page(self, key: K) -> Request<K>? {
-  if @listings.get(key) is some(listing) { listing.known.pager.missing } else { none }
-}
-
-spec fn Scout.is_linked(self) -> Bool {
-  @has_true_places() and @has_true_children() and @knows_ancestors() and @has_true_users()
-}
-
-// Each place is a root, or a child that's listed for an open place, and no other stands for it.
-spec fn Scout.has_true_places(self) -> Bool {
-  every at, place in @places {
-    origin = place.origin
-    place.is_open
-        == (not origin.is_leaf
-          and not origin.ancestors.has(place.key)
-          and place.depth != @budget.max_depth)
-      and identical(origin.ancestors, @keys_down_to(origin.parent))
-      and if origin.parent is some(parent) {
-        @roots.size <= at
-          and parent < at
-          and @places[parent].is_open
-          and @places[parent].below.get(origin.number) == at
-          and place.depth == @places[parent].depth + 1
-          and @children_of(@places[parent].key).get(origin.number) is some(child)
-          and child.key == place.key
-          and child.is_leaf == origin.is_leaf
-      } else {
-        place.depth == 0
-          and @roots.get(at) is some(root)
-          and root.key == place.key
-          and root.is_leaf == origin.is_leaf
-      }
+// No known place has been overlooked, and any page that one is missing has been asked for.
+pub spec fn Scout.is_covered_by(
+  self,
+  asked: [Request<K>],
+  replies: Map<Request<K>, Reply<K, V>>,
+) -> Bool {
+  match self {
+    :by_place(scout) => scout.is_covered_by(asked, replies)
+    :by_key(scout) => scout.is_covered_by(asked, replies)
   }
 }
 
-// Each child that a place has counted has a place of its own.
-spec fn Scout.has_true_children(self) -> Bool {
-  every at, place in @places {
-    place.below.size == place.child_count <= @children_of(place.key).size
-      and every number, position in place.below {
-        @places.get(position) is some(child)
-          and child.origin.parent == at
-          and child.origin.number == number
-      }
-  }
-}
+pub proof fn idle_has_covered<K: Key + Copy + Owned, V: Copy + Owned>(
+  scout: Scout<K, V>,
+  asked: [Request<K>],
+  replies: Map<Request<K>, Reply<K, V>>,
+) {
+  require scout.is_sound(replies) and scout.is_caught_up(replies)
+  require scout.known_count() < scout.budget().max_nodes and scout.work_left() == 0
+  require every request in scout.offered() { asked.has(request) }
 
-// `above` agrees with the origins, unless the place has had all the children that it ever will.
-spec fn Scout.knows_ancestors(self) -> Bool {
-  every place in @places {
-    if place.is_open and not @is_finished(place) {
-      @numbering.stands_for(place.above, place.origin.ancestors)
-    }
-  }
-}
-
-spec fn Scout.is_finished(self, place: Place<K>) -> Bool {
-  @listings.get(place.key) is some(listing)
-    and listing.known.pager.missing is none
-    and place.child_count == listing.known.children.size
-}
-
-// A key only has a listing on behalf of its open places.
-spec fn Scout.has_true_users(self) -> Bool {
-  every key: K {
-    if @listings.get(key) is some(listing) {
-      listing.places.size > 0 and every at in listing.places { @is_open(at, key) }
-    }
-  }
-}
-
-spec fn Scout.is_open(self, at: Int, key: K) -> Bool {
-  @places.get(at) is some(place) and place.is_open and place.key == key
-}
-
-spec fn Scout.has_true_listings(self, replies: Map<Request<K>, Reply<K, V>>) -> Bool {
-  every key: K {
-    if @listings.get(key) is some(listing) { listing.known.is_true(key, replies) }
-  }
-}
-
-spec fn Scout.children_of(self, key: K) -> List<Child<K>> {
-  if @listings.get(key) is some(listing) { listing.known.children } else { [] }
-}
-
-// The keys of this place and of those above it, from the root down.
-spec fn Scout.keys_down_to(self, position: Size?) -> List<K> {
-  at = position else return []
-  place = @places.get(at) else return []
-  place.origin.ancestors + [place.key]
-}
-
-spec fn Scout.origin_of(self, child: Child<K>, parent: Size?) -> Origin<K> {
-  number = if parent is some(at) { @places.get(at)?.child_count else 0 } else { @places.size }
-  Origin { is_leaf: child.is_leaf, parent, number, ancestors: @keys_down_to(parent) }
-}
-
-// This is the next root, or the next child that's listed for an open place.
-spec fn Scout.is_next(self, child: Child<K>, parent: Size?) -> Bool {
-  if parent is some(at) {
-    @roots.size <= @places.size
-      and @places.get(at) is some(place)
-      and place.is_open
-      and @children_of(place.key).get(place.child_count) == child
-  } else {
-    @roots.get(@places.size) is some(root)
-      and root.key == child.key
-      and root.is_leaf == child.is_leaf
-  }
-}
-
-// The places that there were are as they were, except that this one may have gained children.
-spec fn Scout.has_grown(self, before: Scout<K, V>, parent: Size?) -> Bool {
-  before.places.size <= @places.size and every at, was in before.places {
-    place = @places[at]
-    place.key == was.key
-      and place.is_open == was.is_open
-      and identical(place.origin, was.origin)
-      and (at == parent or place.child_count == was.child_count)
-  }
+  claim scout.is_covered_by(asked, replies)
 }
