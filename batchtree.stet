@@ -24,7 +24,7 @@ import ./parts/paging {
   is_once_round, item_count, items_of, listing_is_bounded, listing_is_prefix, listings_agree,
 }
 import ./parts/planner {
-  Planner, fits_after_growth, fits_after_reply, idle_has_asked, unanswered_is_wanted,
+  Planner, fits_after_growth, fits_after_reply, idle_has_offered, unanswered_is_wanted,
 }
 import ./parts/scout { Scout, idle_has_covered }
 import ./parts/source { without_empty_cursor }
@@ -64,8 +64,9 @@ pub type Loader<K: Key + Copy + Owned, V: Copy + Owned> {
   growth: Growth<K, V>,
   planner: Planner<K, V>,
   scout: Scout<K, V>,
-  // The planner and the scout may both offer a request, and this keeps it from going out twice.
-  in_flight: Set<Request<K>>,
+  // The requests that were handed out and have no reply, even if the caller has dropped them. One
+  // that's offered again is found here, and so doesn't go out twice.
+  owed_requests: Set<Request<K>>,
   // Replies wait here for their turn, and stay in case their key comes up again.
   replies: Map<Request<K>, Reply<K, V>>,
   roots: List<Item<K, V>>,
@@ -102,8 +103,8 @@ pub type Loader<K: Key + Copy + Owned, V: Copy + Owned> {
   // No request is handed out twice.
   claim every request: Request<K> { @asked.count_of(request) <= 1 }
   claim every method except [next_batch] { @asked == old @asked }
-  claim are_in_flight(@in_flight, @asked, @replies)
-  claim every request in @planner.asked { @asked.has(request) }
+  claim are_owed(@owed_requests, @asked, @replies)
+  claim every request in @planner.offered { @asked.has(request) }
   claim every request in @scout.offered() { @asked.has(request) }
 
   // The planner knows each key's first missing page, and how much room its replies will take.
@@ -142,7 +143,7 @@ pub fn Loader.new(roots: [Item<K, V>], budget: Budget) -> Loader<K, V> fails Too
     growth: first,
     planner: Planner.new(roots.size),
     scout: Scout.new(roots, budget, replies),
-    in_flight: Set(),
+    owed_requests: Set(),
     replies,
     roots,
     history: proof_only([first]),
@@ -197,14 +198,14 @@ pub fn Loader.next_batch(edit self, max_size: BatchSize) -> List<Request<K>>? {
   while batch.size < max_size and @planner.next(@growth, @replies) is some(request) {
     decreases @planner.work_left(@growth)
     invariant @planner.is_sound(@growth, @replies)
-    invariant are_in_flight(@in_flight, @asked + batch, @replies)
+    invariant are_owed(@owed_requests, @asked + batch, @replies)
     invariant every any_request: Request<K> { (@asked + batch).count_of(any_request) <= 1 }
-    invariant every offered in @planner.asked { (@asked + batch).has(offered) }
+    invariant every offer in @planner.offered { (@asked + batch).has(offer) }
 
     // So far, the batch has only the planner's own unanswered requests.
-    invariant every added in batch { @planner.asked.has(added) and not @replies.has(added) }
+    invariant every added in batch { @planner.offered.has(added) and not @replies.has(added) }
 
-    if @in_flight.add(request) { batch.push(request) }
+    if @owed_requests.add(request) { batch.push(request) }
   }
 
   prove every request in batch {
@@ -214,7 +215,7 @@ pub fn Loader.next_batch(edit self, max_size: BatchSize) -> List<Request<K>>? {
   }
 
   proof if batch.is_empty() and @growth.needs() is some(needed) {
-    idle_has_asked(@planner, @growth, @replies, needed)
+    idle_has_offered(@planner, @growth, @replies, needed)
   }
 
   // The tree's own nodes are no deeper than any place that isn't in it yet.
@@ -222,15 +223,15 @@ pub fn Loader.next_batch(edit self, max_size: BatchSize) -> List<Request<K>>? {
     decreases @scout.work_left()
     invariant @scout.is_sound(@replies) and @scout.is_caught_up(@replies)
     invariant every offered in @scout.offered() { (@asked + batch).has(offered) }
-    invariant are_in_flight(@in_flight, @asked + batch, @replies)
+    invariant are_owed(@owed_requests, @asked + batch, @replies)
     invariant every any_request: Request<K> { (@asked + batch).count_of(any_request) <= 1 }
-    invariant every offered in @planner.asked { (@asked + batch).has(offered) }
+    invariant every offer in @planner.offered { (@asked + batch).has(offer) }
     invariant every added in batch { not @replies.has(added) and added.cursor != "" }
     invariant every added in batch {
       @planner.is_wanted(added, @growth, @replies) or @scout.is_wanted(added, @replies)
     }
 
-    if @in_flight.add(request) { batch.push(request) }
+    if @owed_requests.add(request) { batch.push(request) }
   }
 
   @asked = proof_only(@asked + batch)
@@ -262,7 +263,7 @@ pub fn Loader.receive(edit self, request: Request<K>, take reply: Reply<K, V>)
 
   if @replies.has(request) { fail AlreadyAnswered {} }
   @replies[request] = without_empty_cursor(reply)
-  _ = @in_flight.swap_remove(request)
+  _ = @owed_requests.swap_remove(request)
   prove @scout.is_sound(@replies) and @scout.is_caught_up_except(request, @replies)
   @scout.note_reply(request, @replies)
   prove @planner.is_caught_up_except(request, @replies)
@@ -339,7 +340,7 @@ pub fn Loader.raise_limits(edit self, max_nodes: Size, max_depth: Size?) fails L
     @history = proof_only(@history + [@growth])
   }
 
-  // These two have given up on what didn't fit. `in_flight` keeps the new ones from asking again.
+  // These two have given up on what didn't fit. The new ones may offer owed requests again.
   @planner = Planner.new(@roots.size)
   @scout = Scout.new(@roots, budget, @replies)
 }
@@ -353,7 +354,7 @@ pub fn Loader.owed(self) -> List<Request<K>> {
 
   claim every request: Request<K> { result.count_of(request) <= 1 }
 
-  @in_flight.keys()
+  @owed_requests.keys()
 }
 
 // Whether the tree is final, for these limits. Any requests that are still in flight can then be

@@ -18,7 +18,7 @@ type Listing<K: Key + Copy + Owned, V: Copy + Owned> {
   pager: Pager<K, V>,
 }
 
-// A request that hasn't been handed out yet. The lower its place, the sooner the tree needs it.
+// A request that hasn't been offered yet. The lower its place, the sooner the tree needs it.
 type Due<K: Key + Copy + Owned> { place: Size, request: Request<K> }
 
 pub type Planner<K: Key + Copy + Owned, V: Copy + Owned> {
@@ -33,7 +33,7 @@ pub type Planner<K: Key + Copy + Owned, V: Copy + Owned> {
   root_count: ProofOnly<Size>,
   shares: ProofOnly<List<Share<K>>> = proof_only([]),  // One for each node that has been passed.
   // All that `next` has returned.
-  pub readonly asked: ProofOnly<List<Request<K>>> = proof_only([]),
+  pub readonly offered: ProofOnly<List<Request<K>>> = proof_only([]),
 }
 
 pub fn Planner.new(root_count: Size) -> Planner<K, V> {
@@ -50,7 +50,7 @@ pub fn Planner.next(
 
   claim terminates
   claim if was_sound { @is_sound(growth, replies) }
-  claim @asked == if result is some(request) { old @asked + [request] } else { old @asked }
+  claim @offered == if result is some(request) { old @offered + [request] } else { old @offered }
   claim if result is some(request) { not replies.has(request) and growth.needs() is not none }
   claim if result is none and growth.needs() is not none { @is_idle(growth) }
   claim if was_sound and result is not none {
@@ -83,7 +83,7 @@ pub fn Planner.next(
       invariant if was_sound { @is_sound(growth, replies) }
 
       if due.place < @horizon and not replies.has(due.request) {
-        @asked = proof_only(@asked + [due.request])
+        @offered = proof_only(@offered + [due.request])
         prove if was_sound { @is_repeat_free(replies) }
         prove if was_sound { @has_true_listings(replies) }
         prove if was_sound { @is_caught_up(replies) }

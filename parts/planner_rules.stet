@@ -1,7 +1,7 @@
 // The terms that Planner's claims use. None of this is compiled.
 part of planner
 
-// No request has been handed out or queued twice. One that has been is either answered or the page
+// No request has been offered or queued twice. One that has been is either answered or the page
 // that its key is missing, so it can't be queued again.
 pub spec fn Planner.is_repeat_free(self, replies: Map<Request<K>, Reply<K, V>>) -> Bool {
   (every key: K {
@@ -24,7 +24,7 @@ spec fn Planner.may_follow(self, key: K, replies: Map<Request<K>, Reply<K, V>>) 
 }
 
 spec fn Planner.times_planned(self, request: Request<K>) -> Int {
-  @asked.count_of(request) + @due.items().count(due => due.request == request)
+  @offered.count_of(request) + @due.items().count(due => due.request == request)
 }
 
 spec fn Planner.missing_page(self, key: K) -> Request<K>? {
@@ -51,7 +51,7 @@ spec fn Planner.may_be_behind_on(self, key: K, replies: Map<Request<K>, Reply<K,
   @has_true_listings(replies) and every other: K { other == key or @is_waiting_on(other, replies) }
 }
 
-// A missing page has no reply. It has been queued or handed out, unless its key has been given up.
+// A missing page has no reply. It has been queued or offered, unless its key has been given up.
 spec fn Planner.is_waiting_on(self, key: K, replies: Map<Request<K>, Reply<K, V>>) -> Bool {
   if @listings.get(key) is some(listing) and listing.pager.missing is some(request) {
     not replies.has(request)

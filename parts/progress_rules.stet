@@ -41,7 +41,7 @@ pub spec fn Planner.is_idle(self, growth: Growth<K, V>) -> Bool {
   @due.items().size == 0 and (@has_retreated or @horizon >= growth.tree.nodes.size)
 }
 
-pub proof fn idle_has_asked<K: Key + Copy + Owned, V: Copy + Owned>(
+pub proof fn idle_has_offered<K: Key + Copy + Owned, V: Copy + Owned>(
   planner: Planner<K, V>,
   growth: Growth<K, V>,
   replies: Map<Request<K>, Reply<K, V>>,
@@ -50,7 +50,7 @@ pub proof fn idle_has_asked<K: Key + Copy + Owned, V: Copy + Owned>(
   require planner.is_sound(growth, replies) and growth.is_up_to_date(replies)
   require planner.is_idle(growth) and growth.needs() == needed
 
-  claim planner.asked.has(needed)
+  claim planner.offered.has(needed)
 
   if planner.has_retreated {
     full_is_past_current(planner, growth, replies, planner.horizon + 1)
@@ -58,7 +58,7 @@ pub proof fn idle_has_asked<K: Key + Copy + Owned, V: Copy + Owned>(
 
   has_the_same_pages(planner, growth, replies, growth.current, needed.parent)
 
-  // So this is the page that its key is missing. It isn't queued or given up, so it was handed out.
+  // So this is the page that its key is missing. It isn't queued or given up, so it was offered.
   prove planner.missing_page(needed.parent) == needed
 }
 
@@ -86,12 +86,12 @@ pub proof fn unanswered_is_wanted<K: Key + Copy + Owned, V: Copy + Owned>(
   request: Request<K>,
 ) {
   require planner.is_sound(growth, replies) and growth.is_up_to_date(replies)
-  require growth.needs() is not none and planner.asked.has(request) and not replies.has(request)
+  require growth.needs() is not none and planner.offered.has(request) and not replies.has(request)
 
   claim planner.is_wanted(request, growth, replies)
   claim if has_no_empty_cursor(replies) { request.cursor != "" }
 
-  // It was handed out and has no reply, so it's still the page that its key is missing.
+  // It was offered and has no reply, so it's still the page that its key is missing.
   prove planner.missing_page(request.parent) == request
 
   at = planner.listings[request.parent].first_place

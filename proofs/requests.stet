@@ -27,13 +27,13 @@ proof fn children_are_added<K: Key + Copy + Owned, V: Copy + Owned>(
   if end > 0 { children_are_added(before, after, reply, end - 1) }
 }
 
-// The requests in flight are those that have been asked and not answered.
-spec fn are_in_flight<K: Key + Copy + Owned, V: Copy + Owned>(
-  in_flight: Set<Request<K>>,
+// The owed requests are those that have been asked and not answered.
+spec fn are_owed<K: Key + Copy + Owned, V: Copy + Owned>(
+  owed: Set<Request<K>>,
   asked: [Request<K>],
   replies: Map<Request<K>, Reply<K, V>>,
 ) -> Bool {
   every request: Request<K> {
-    in_flight.has(request) == (asked.has(request) and not replies.has(request))
+    owed.has(request) == (asked.has(request) and not replies.has(request))
   }
 }
