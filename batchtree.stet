@@ -24,7 +24,7 @@ import ./parts/paging {
   is_once_round, item_count, items_of, listing_is_bounded, listing_is_prefix, listings_agree,
 }
 import ./parts/planner {
-  Planner, fits_after_growth, fits_after_reply, idle_has_offered, unanswered_is_wanted,
+  Planner, fits_after_growth, fits_after_reply, idle_has_offered, still_fits, unanswered_is_wanted,
 }
 import ./parts/scout { Scout, idle_has_covered }
 import ./parts/source { without_empty_cursor }
@@ -269,24 +269,7 @@ pub fn Loader.receive(edit self, request: Request<K>, take reply: Reply<K, V>)
   prove @planner.is_caught_up_except(request, @replies)
   @planner.note_reply(request, @replies)
   proof fits_after_reply(old @planner, @planner, request.parent, @growth)
-  while @growth.needs() is some(needed) and @replies.get(needed) is some(next) {
-    decreases (
-      @growth.budget.max_nodes - @growth.current,
-      @replies.size - (@growth.taken.get(@growth.current) else []).size,
-    )
-    invariant @growth.is_sound() and @growth.budget == old @growth.budget
-    invariant is_history(@history, @roots, @replies, @growth)
-    invariant is_grown_from(@growth, @roots, @replies)
-    invariant @planner.fits(@growth)
-    invariant keeps_nodes(old @growth.tree, @growth.tree)
-
-    spec before = @growth
-    proof listing_is_bounded(before.taken[before.current], needed.parent, @replies)
-    @growth.apply(next)
-    proof stays_grown_from(before, @growth, needed, next, @roots, @replies)
-    proof fits_after_growth(@planner, before, @growth, next)
-    @history = proof_only(@history + [@growth])
-  }
+  grow(edit @growth, edit @history, @roots, @replies)
 }
 
 // Lets the load go on with these limits, where a `max_depth` of none is no limit. Neither may be
@@ -324,21 +307,7 @@ pub fn Loader.raise_limits(edit self, max_nodes: Size, max_depth: Size?) fails L
   @growth = Growth.new(@roots, budget) catch _ { panic("the roots fit a smaller budget") }
   @history = proof_only([@growth])
   prove identical(started(@roots, budget), some(@growth))
-  while @growth.needs() is some(needed) and @replies.get(needed) is some(next) {
-    decreases (
-      @growth.budget.max_nodes - @growth.current,
-      @replies.size - (@growth.taken.get(@growth.current) else []).size,
-    )
-    invariant @growth.is_sound() and @growth.budget == budget
-    invariant is_history(@history, @roots, @replies, @growth)
-    invariant is_grown_from(@growth, @roots, @replies)
-
-    spec before = @growth
-    proof listing_is_bounded(before.taken[before.current], needed.parent, @replies)
-    @growth.apply(next)
-    proof stays_grown_from(before, @growth, needed, next, @roots, @replies)
-    @history = proof_only(@history + [@growth])
-  }
+  grow(edit @growth, edit @history, @roots, @replies)
 
   // These two have given up on what didn't fit. The new ones may offer owed requests again.
   @planner = Planner.new(@roots.size)
@@ -367,3 +336,39 @@ pub fn Loader.is_done(self) -> Bool {
 
 // Returns the tree so far. Until the load is done, some of its nodes are `:loading`.
 pub fn Loader.tree(self) -> read Tree<K, V> { @growth.tree }
+
+// Applies the replies that the tree needs, in turn, until it's final or needs one that hasn't come.
+fn grow<K: Key + Copy + Owned, V: Copy + Owned>(
+  edit growth: Growth<K, V>,
+  edit history: ProofOnly<List<Growth<K, V>>>,
+  roots: [Item<K, V>],
+  replies: Map<Request<K>, Reply<K, V>>,
+) {
+  proved require growth.is_sound() and is_grown_from(growth, roots, replies)
+  proved require is_history(history, roots, replies, growth)
+
+  claim terminates
+  claim growth.is_sound() and is_grown_from(growth, roots, replies)
+  claim is_history(history, roots, replies, growth)
+  claim if growth.needs() is some(needed) { not replies.has(needed) }
+  claim growth.budget == old growth.budget and keeps_nodes(old growth.tree, growth.tree)
+  claim still_fits(old growth, growth)
+
+  while growth.needs() is some(needed) and replies.get(needed) is some(next) {
+    decreases (
+      growth.budget.max_nodes - growth.current,
+      replies.size - (growth.taken.get(growth.current) else []).size,
+    )
+    invariant growth.is_sound() and is_grown_from(growth, roots, replies)
+    invariant is_history(history, roots, replies, growth)
+    invariant growth.budget == old growth.budget and keeps_nodes(old growth.tree, growth.tree)
+    invariant still_fits(old growth, growth)
+
+    spec before = growth
+    proof listing_is_bounded(before.taken[before.current], needed.parent, replies)
+    growth.apply(next)
+    proof stays_grown_from(before, growth, needed, next, roots, replies)
+    proof fits_after_growth(before, growth, next)
+    history = proof_only(history + [growth])
+  }
+}

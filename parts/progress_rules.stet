@@ -177,14 +177,22 @@ pub proof fn fits_after_reply<K: Key + Copy + Owned, V: Copy + Owned>(
   }
 }
 
+// Any planner that fitted the tree before still does.
+pub spec fn still_fits<K: Key + Copy + Owned, V: Copy + Owned>(
+  before: Growth<K, V>,
+  after: Growth<K, V>,
+) -> Bool {
+  every planner: Planner<K, V> {
+    if planner.fits(before) { planner.fits(after) }
+  }
+}
+
 pub proof fn fits_after_growth<K: Key + Copy + Owned, V: Copy + Owned>(
-  planner: Planner<K, V>,
   before: Growth<K, V>,
   after: Growth<K, V>,
   reply: Reply<K, V>,
 ) {
-  require planner.fits(before) and before.is_ready()
-  require after.has_taken(before, reply) and after.budget == before.budget
+  require before.is_ready() and after.has_taken(before, reply) and after.budget == before.budget
 
-  claim planner.fits(after)
+  claim still_fits(before, after)
 }
