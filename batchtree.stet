@@ -194,50 +194,26 @@ pub fn Loader.next_batch(edit self, max_size: BatchSize) -> List<Request<K>>? {
   if @is_done() { return none }
 
   proof is_up_to_date(self)
+
+  // The planner goes first, since the tree's own nodes are no deeper than any place that isn't in
+  // it yet.
   var batch = List<Request<K>>()
-  while batch.size < max_size and @planner.next(@growth, @replies) is some(request) {
-    decreases @planner.work_left(@growth)
+  while batch.size < max_size
+      and (@planner.next(@growth, @replies) else @scout.next(@replies)) is some(request) {
+    decreases (@planner.work_left(@growth), @scout.work_left())
     invariant @planner.is_sound(@growth, @replies)
-    invariant are_owed(@owed_requests, @asked + batch, @replies)
-    invariant every any_request: Request<K> { (@asked + batch).count_of(any_request) <= 1 }
-    invariant every offer in @planner.offered { (@asked + batch).has(offer) }
-
-    // So far, the batch has only the planner's own unanswered requests.
-    invariant every added in batch { @planner.offered.has(added) and not @replies.has(added) }
-
-    if @owed_requests.add(request) { batch.push(request) }
-  }
-
-  prove every request in batch {
-    @planner.is_wanted(request, @growth, @replies) and request.cursor != ""
-  } by {
-    unanswered_is_wanted(@planner, @growth, @replies, request)
-  }
-
-  proof if batch.is_empty() and @growth.needs() is some(needed) {
-    idle_has_offered(@planner, @growth, @replies, needed)
-  }
-
-  // The tree's own nodes are no deeper than any place that isn't in it yet.
-  while batch.size < max_size and @scout.next(@replies) is some(request) {
-    decreases @scout.work_left()
     invariant @scout.is_sound(@replies) and @scout.is_caught_up(@replies)
-    invariant every offered in @scout.offered() { (@asked + batch).has(offered) }
+    invariant @scout.has_same_load(old @scout)
     invariant are_owed(@owed_requests, @asked + batch, @replies)
-    invariant every any_request: Request<K> { (@asked + batch).count_of(any_request) <= 1 }
-    invariant every offer in @planner.offered { (@asked + batch).has(offer) }
-    invariant every added in batch { not @replies.has(added) and added.cursor != "" }
-    invariant every added in batch {
-      @planner.is_wanted(added, @growth, @replies) or @scout.is_wanted(added, @replies)
-    }
+    invariant has_each_offer_once(@asked + batch, @planner, @scout)
+    invariant every added in batch { is_open_offer(added, @planner, @scout, @replies) }
 
     if @owed_requests.add(request) { batch.push(request) }
   }
 
   @asked = proof_only(@asked + batch)
-  proof if @scout.known_count() < @growth.budget.max_nodes and batch.size < max_size {
-    idle_has_covered(@scout, @asked, @replies)
-  }
+  proof offers_are_wanted(batch, @planner, @scout, @growth, @replies)
+  proof if batch.size < max_size { idle_has_asked(@asked, @planner, @scout, @growth, @replies) }
 
   if batch.is_empty() { none } else { batch }
 }

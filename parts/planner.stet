@@ -53,6 +53,7 @@ pub fn Planner.next(
   claim @offered == if result is some(request) { old @offered + [request] } else { old @offered }
   claim if result is some(request) { not replies.has(request) and growth.needs() is not none }
   claim if result is none and growth.needs() is not none { @is_idle(growth) }
+  claim if was_sound { @work_left(growth) <= (old self).work_left(growth) }
   claim if was_sound and result is not none {
     0 <= @work_left(growth) < (old self).work_left(growth)
   }

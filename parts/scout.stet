@@ -50,6 +50,9 @@ pub fn Scout.next(edit self, replies: Map<Request<K>, Reply<K, V>>) -> Request<K
 
   claim if was_sound and result is some(request) { @is_wanted(request, replies) }
   claim if was_sound and has_no_empty_cursor(replies) { result?.cursor != "" }
+  claim every other: Request<K> {
+    if (old self).is_wanted(other, replies) { @is_wanted(other, replies) }
+  }
 
   match edit self {
     :by_place(scout) => scout.next(replies)

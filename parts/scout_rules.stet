@@ -16,7 +16,7 @@ pub spec fn Scout.roots(self) -> List<Item<K, V>> {
   }
 }
 
-spec fn Scout.has_same_load(self, other: Scout<K, V>) -> Bool {
+pub spec fn Scout.has_same_load(self, other: Scout<K, V>) -> Bool {
   @budget() == other.budget() and identical(@roots(), other.roots())
 }
 
