@@ -48,12 +48,15 @@ pub fn KeyScout.note_reply(edit self, request: Request<K>, replies: Map<Request<
   claim if was_sound { @is_sound(replies) }
   claim if was_caught_up { @is_caught_up(replies) }
 
+  if not @has_room() { return }
   key = request.parent
-  if not @has_room() or @keys.get(key)?.known.pager.missing != request { return }
-  had = @keys[key].known.children.size
+  entry = @keys.get(key) else return
+  if entry.known.pager.missing != request { return }
+
+  had = entry.known.children.size
+  depth = entry.depth + 1
   @follow(key, replies)
   found = copy @keys[key].known.children[had..]
-  depth = @keys[key].depth + 1
   proof knowledge_grows(old self, self)
   proof children_are_known(self, key)
   prove if was_caught_up { @has_reached_all_but(found, [], depth) }
