@@ -5,6 +5,18 @@
 
 pub module
 
+// The loader keeps every reply, and divides the work among three parts:
+// - Growth builds the tree, from one reply at a time in a fixed order. It alone decides what the
+//   tree holds, but to ask for just the page that it needs next would take a round trip for each.
+// - Planner offers the requests of the nodes that are in the tree, in the tree's order, for as long
+//   as their children may fit. That's enough to finish any load.
+// - Scout offers the requests of places that replies have named but the tree hasn't reached, so
+//   that a slow branch doesn't hold up the others.
+//
+// Two of them choose requests because they stop at different times. The scout can't tell which of
+// its places will get room, so it gives up once they would fill the budget. The planner knows the
+// order of its nodes, so it can go on until the tree is full.
+
 part proofs/children
 part proofs/gaps
 part proofs/growing
