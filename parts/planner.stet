@@ -3,7 +3,7 @@
 //
 // Replies that are waiting for their turn have a hold on the node budget. The planner counts them,
 // and doesn't ask for a page that it can already tell would find the tree full.
-part forecast_rules, planner_rules, progress_rules
+part planner_forecast_rules, planner_rules, planner_progress_rules
 
 import ./growth { Growth, children_before }
 import ./pager { Pager }
