@@ -25,15 +25,18 @@ part proofs/kept
 part proofs/leaves
 part proofs/links
 part proofs/order
+part proofs/places
 part proofs/raising
 part proofs/reasons
 part proofs/requests
+part proofs/size
 part proofs/turns
 
 import ./parts/growth { Growth, children_before, covers, shows }
 import ./parts/paging {
   all_items, goes_on, has_no_empty_cursor, is_all_so_far, is_ended, is_listing, is_looped,
-  is_once_round, item_count, items_of, listing_is_bounded, listing_is_prefix, listings_agree,
+  is_once_round, item_count, items_are_prefix, items_of, listing_is_bounded, listing_is_prefix,
+  listings_agree, pages_are_prefix, replies_agree,
 }
 import ./parts/planner {
   Planner, fits_after_growth, fits_after_reply, idle_has_offered, still_fits, unanswered_is_wanted,

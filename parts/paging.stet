@@ -57,6 +57,16 @@ pub spec fn has_no_empty_cursor<K: Key + Copy + Owned, V: Copy + Owned>(
   }
 }
 
+// No request has a different reply in each.
+pub spec fn replies_agree<K: Key + Copy + Owned, V: Copy + Owned>(
+  a: Map<Request<K>, Reply<K, V>>,
+  b: Map<Request<K>, Reply<K, V>>,
+) -> Bool {
+  every request: Request<K> {
+    if a.has(request) and b.has(request) { identical(a.get(request), b.get(request)) }
+  }
+}
+
 // These are a key's first pages: each is the reply at the cursor that the one before it gave.
 pub spec fn is_listing<K: Key + Copy + Owned, V: Copy + Owned>(
   pages: [Reply<K, V>],
@@ -120,6 +130,38 @@ pub proof fn listings_agree<K: Key + Copy + Owned, V: Copy + Owned>(
   claim if count > 0 { identical(a[count - 1], b[count - 1]) }
 
   if count > 0 { listings_agree(a, b, key, replies, count - 1) }
+}
+
+// Pages that have come to an end in one load start with those that another load has for that key.
+pub proof fn pages_are_prefix<K: Key + Copy + Owned, V: Copy + Owned>(
+  first: [Reply<K, V>],
+  all: [Reply<K, V>],
+  key: K,
+  some_replies: Map<Request<K>, Reply<K, V>>,
+  replies: Map<Request<K>, Reply<K, V>>,
+) {
+  require replies_agree(some_replies, replies)
+  require is_listing(first, key, some_replies) and is_once_round(first)
+  require is_listing(all, key, replies) and not goes_on(all)
+  decreases first.size
+
+  claim first.is_prefix_of(all)
+
+  if first.size > 0 {
+    pages_are_prefix(first[..first.size - 1], all, key, some_replies, replies)
+  }
+}
+
+pub proof fn items_are_prefix<K: Key + Copy + Owned, V: Copy + Owned>(
+  first: [Reply<K, V>],
+  all: [Reply<K, V>],
+) {
+  require first.is_prefix_of(all)
+  decreases all.size
+
+  claim all_items(first).is_prefix_of(all_items(all))
+
+  if first.size < all.size { items_are_prefix(first, all[..all.size - 1]) }
 }
 
 // What follows from adding the next page to a listing.

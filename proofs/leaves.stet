@@ -58,18 +58,6 @@ proof fn stays_from_source<K: Key + Copy + Owned, V: Copy + Owned>(
   claim is_from_source(after, replies)
 }
 
-// Whether the item at this node's place, among the roots or in its parent's pages, has `is_leaf`.
-// A mark on the same key anywhere else doesn't count.
-spec fn is_marked_leaf<K: Key + Copy + Owned, V: Copy + Owned>(
-  loader: Loader<K, V>,
-  at: Size,
-) -> Bool {
-  nodes = loader.growth.tree.nodes
-  node = nodes.get(at) else return false
-  parent = node.parent else return loader.roots[at].is_leaf
-  all_items(loader.growth.taken[parent])[at - nodes[parent].first_child].is_leaf
-}
-
 spec fn is_from_source<K: Key + Copy + Owned, V: Copy + Owned>(
   grown: Growth<K, V>,
   replies: Map<Request<K>, Reply<K, V>>,

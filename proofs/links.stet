@@ -131,35 +131,3 @@ proof fn child_has_twin<K: Key + Copy + Owned, V: Copy + Owned>(
   twin = b.tree().nodes[place].first_child + at - nodes[parent].first_child
   prove is_twin(a, at, b, twin)
 }
-
-// Pages that have come to an end in one load start with those that another load has for that key.
-proof fn pages_are_prefix<K: Key + Copy + Owned, V: Copy + Owned>(
-  first: [Reply<K, V>],
-  all: [Reply<K, V>],
-  key: K,
-  some_replies: Map<Request<K>, Reply<K, V>>,
-  replies: Map<Request<K>, Reply<K, V>>,
-) {
-  require replies_agree(some_replies, replies)
-  require is_listing(first, key, some_replies) and is_once_round(first)
-  require is_listing(all, key, replies) and not goes_on(all)
-  decreases first.size
-
-  claim first.is_prefix_of(all)
-
-  if first.size > 0 {
-    pages_are_prefix(first[..first.size - 1], all, key, some_replies, replies)
-  }
-}
-
-proof fn items_are_prefix<K: Key + Copy + Owned, V: Copy + Owned>(
-  first: [Reply<K, V>],
-  all: [Reply<K, V>],
-) {
-  require first.is_prefix_of(all)
-  decreases all.size
-
-  claim all_items(first).is_prefix_of(all_items(all))
-
-  if first.size < all.size { items_are_prefix(first, all[..all.size - 1]) }
-}

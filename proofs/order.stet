@@ -31,15 +31,6 @@ proof fn histories_agree<K: Key + Copy + Owned, V: Copy + Owned>(
   if step > 0 { histories_agree(a, b, step - 1) }
 }
 
-spec fn replies_agree<K: Key + Copy + Owned, V: Copy + Owned>(
-  a: Map<Request<K>, Reply<K, V>>,
-  b: Map<Request<K>, Reply<K, V>>,
-) -> Bool {
-  every request: Request<K> {
-    if a.has(request) and b.has(request) { identical(a.get(request), b.get(request)) }
-  }
-}
-
 // The history leads from the roots to `latest`, by applying the reply that each state needed.
 spec fn is_history<K: Key + Copy + Owned, V: Copy + Owned>(
   history: [Growth<K, V>],

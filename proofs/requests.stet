@@ -1,30 +1,10 @@
-// Proves the facts about the tree that the planner needs, for the claims on `next_batch`.
+// Ties what the loader has asked for to what the planner and the scout have offered, for the claims
+// on `next_batch` and `owed`.
 part of batchtree
 
+// The loader's claims give the planner all that it needs to know of the tree.
 proof fn is_up_to_date<K: Key + Copy + Owned, V: Copy + Owned>(loader: Loader<K, V>) {
   claim loader.growth.is_up_to_date(loader.replies)
-}
-
-// Every node is a root, or one of some node's children.
-spec fn adds_up<K: Key + Copy + Owned, V: Copy + Owned>(grown: Growth<K, V>) -> Bool {
-  nodes = grown.tree.nodes
-  grown.tree.root_count + children_before(nodes, nodes.size) == nodes.size
-}
-
-proof fn children_are_added<K: Key + Copy + Owned, V: Copy + Owned>(
-  before: Growth<K, V>,
-  after: Growth<K, V>,
-  reply: Reply<K, V>,
-  end: Int,
-) {
-  require before.is_ready() and after.has_taken(before, reply)
-  require 0 <= end <= after.tree.nodes.size
-
-  spec added = if end > before.current { after.tree.nodes.size - before.tree.nodes.size } else { 0 }
-
-  claim children_before(after.tree.nodes, end) == children_before(before.tree.nodes, end) + added
-
-  if end > 0 { children_are_added(before, after, reply, end - 1) }
 }
 
 // The owed requests are those that have been asked and not answered.
