@@ -67,7 +67,8 @@ pub spec fn replies_agree<K: Key + Copy + Owned, V: Copy + Owned>(
   }
 }
 
-// These are a key's first pages: each is the reply at the cursor that the one before it gave.
+// A listing is a run of a key's first pages: each is the reply at the cursor that the one before it
+// gave.
 pub spec fn is_listing<K: Key + Copy + Owned, V: Copy + Owned>(
   pages: [Reply<K, V>],
   key: K,

@@ -3,7 +3,7 @@
 //
 // Replies that are waiting for their turn have a hold on the node budget. The planner counts them,
 // and doesn't ask for a page that it can already tell would find the tree full.
-part planner_forecast_rules, planner_rules, planner_progress_rules
+part planner_forecast_rules, planner_progress_rules, planner_rules
 
 import ./growth { Growth, children_before }
 import ./pager { Pager }
@@ -12,7 +12,7 @@ import ./source { Reply, Request }
 import ./tree { Node }
 
 // One key's pages, and the nodes that use them.
-type Listing<K: Key + Copy + Owned, V: Copy + Owned> {
+type PlannedKey<K: Key + Copy + Owned, V: Copy + Owned> {
   first_place: Size,      // The position of the first node that needs these pages.
   place_count: Size = 0,  // How many nodes before the horizon use them.
   pager: Pager<K, V>,
@@ -28,7 +28,7 @@ pub type Planner<K: Key + Copy + Owned, V: Copy + Owned> {
   forecast: Int,
   // Replies only add children, so a node that the horizon has given up never gets another chance.
   has_retreated: Bool = false,
-  listings: Map<K, Listing<K, V>> = Map(),
+  keys: Map<K, PlannedKey<K, V>> = Map(),
   due: Heap<Due<K>> = Heap(),
   root_count: ProofOnly<Size>,
   shares: ProofOnly<List<Share<K>>> = proof_only([]),  // One for each node that has been passed.
@@ -86,7 +86,7 @@ pub fn Planner.next(
       if due.place < @horizon and not replies.has(due.request) {
         @offered = proof_only(@offered + [due.request])
         prove if was_sound { @is_repeat_free(replies) }
-        prove if was_sound { @has_true_listings(replies) }
+        prove if was_sound { @has_true_pages(replies) }
         prove if was_sound { @is_caught_up(replies) }
         return due.request
       }
@@ -113,24 +113,23 @@ fn Planner.advance(edit self, node: Node<K, V>, replies: Map<Request<K>, Reply<K
   claim @shares == old @shares + [share_of(node)] and @horizon == old @horizon + 1
   claim @due.size <= old @due.size + 1
   claim every key: K {
-    if @listings.get(key) is some(now)
-        and now.first_place != (old @listings).get(key)?.first_place {
+    if @keys.get(key) is some(now) and now.first_place != (old @keys).get(key)?.first_place {
       now.first_place == old @horizon and share_of(node) == :listed(key)
     }
   }
 
   if node.status is :loading {
-    if not @listings.has(node.key) {
-      @listings[node.key] = Listing { first_place: @horizon, pager: Pager.new(node.key) }
+    if not @keys.has(node.key) {
+      @keys[node.key] = PlannedKey { first_place: @horizon, pager: Pager.new(node.key) }
       prove if (old self).is_caught_up(replies) { @may_be_behind_on(node.key, replies) }
       @follow(node.key, replies)
       proof if (old self).is_counted() { stays_counted(old self, self, node.key) }
     }
 
     prove if (old self).is_caught_up(replies) { @is_caught_up(replies) }
-    edit listing = @listings[node.key]
-    listing.place_count += 1
-    @forecast += listing.pager.child_count
+    edit entry = @keys[node.key]
+    entry.place_count += 1
+    @forecast += entry.pager.child_count
   } else {
     @forecast += node.child_count
   }
@@ -148,9 +147,9 @@ fn Planner.retreat(edit self, node: Node<K, V>) {
   }
 
   if node.status is :loading {
-    edit listing = @listings[node.key]
-    listing.place_count -= 1
-    @forecast -= listing.pager.child_count
+    edit entry = @keys[node.key]
+    entry.place_count -= 1
+    @forecast -= entry.pager.child_count
   }
 
   @horizon -= 1
@@ -164,8 +163,8 @@ pub fn Planner.note_reply(edit self, request: Request<K>, replies: Map<Request<K
   claim @has_followed(old self, request.parent) and @has_same_keys(old self)
   claim if (old self).is_within_horizon() { @is_within_horizon() }
 
-  listing = @listings.get(request.parent) else return
-  if listing.pager.missing == request { @follow(request.parent, replies) }
+  entry = @keys.get(request.parent) else return
+  if entry.pager.missing == request { @follow(request.parent, replies) }
 }
 
 // Follows a key's pages as far as they have arrived, and queues the one after them.
@@ -173,15 +172,15 @@ fn Planner.follow(edit self, key: K, replies: Map<Request<K>, Reply<K, V>>) {
   claim if (old self).may_follow(key, replies) { @is_repeat_free(replies) }
   claim if (old self).may_be_behind_on(key, replies) { @is_caught_up(replies) }
   claim every other: K {
-    @listings.get(other)?.first_place == (old @listings).get(other)?.first_place
+    @keys.get(other)?.first_place == (old @keys).get(other)?.first_place
   }
 
   claim @has_followed(old self, key) and @due.size <= old @due.size + 1
 
-  edit listing = @listings[key]
-  @forecast += listing.pager.follow(key, replies).size * listing.place_count
-  if listing.pager.missing is some(request) {
-    @due.push(Due { place: listing.first_place, request }, is_sooner)
+  edit entry = @keys[key]
+  @forecast += entry.pager.follow(key, replies).size * entry.place_count
+  if entry.pager.missing is some(request) {
+    @due.push(Due { place: entry.first_place, request }, is_sooner)
   }
 }
 

@@ -17,28 +17,26 @@ pub spec fn Planner.is_counted(self) -> Bool {
     and @forecast == @forecast_for(@horizon)
     and (every key: K { @place_count(key) == places_before(@shares, @horizon, key) })
     and every at, share in @shares {
-      if share is :listed(key) {
-        @listings.get(key) is some(listing) and listing.first_place <= at
-      }
+      if share is :listed(key) { @keys.get(key) is some(entry) and entry.first_place <= at }
     }
 }
 
 // The forecast that there would be with this horizon.
 spec fn Planner.forecast_for(self, horizon: Int) -> Int {
-  @root_count + @shares[..max(0, min(horizon, @shares.size))].sum(share => worth(share, @listings))
+  @root_count + @shares[..max(0, min(horizon, @shares.size))].sum(share => worth(share, @keys))
 }
 
 spec fn worth<K: Key + Copy + Owned, V: Copy + Owned>(
   share: Share<K>,
-  listings: Map<K, Listing<K, V>>,
+  keys: Map<K, PlannedKey<K, V>>,
 ) -> Int {
   match share {
-    :listed(key) => listings.get(key)?.pager.child_count else 0
+    :listed(key) => keys.get(key)?.pager.child_count else 0
     :fixed(count) => count
   }
 }
 
-spec fn Planner.place_count(self, key: K) -> Int { @listings.get(key)?.place_count else 0 }
+spec fn Planner.place_count(self, key: K) -> Int { @keys.get(key)?.place_count else 0 }
 
 spec fn places_before<K: Key + Copy + Owned>(shares: [Share<K>], end: Int, key: K) -> Int {
   shares[..max(0, min(end, shares.size))].count(share => share == :listed(key))
@@ -46,7 +44,7 @@ spec fn places_before<K: Key + Copy + Owned>(shares: [Share<K>], end: Int, key: 
 
 // How many more children this key is known to have.
 spec fn Planner.gain(self, before: Planner<K, V>, key: K) -> Int {
-  worth(:listed(key), @listings) - worth(:listed(key), before.listings)
+  worth(:listed(key), @keys) - worth(:listed(key), before.keys)
 }
 
 // Only this key has gained children, and the forecast has gained them once for each of its places.
@@ -60,8 +58,8 @@ pub spec fn Planner.has_followed(self, before: Planner<K, V>, key: K) -> Bool {
     and every other: K {
       (other == key or @gain(before, other) == 0)
         and @place_count(other) == before.place_count(other)
-        and if before.listings.get(other) is some(was) {
-          @listings.get(other)?.first_place == was.first_place
+        and if before.keys.get(other) is some(was) {
+          @keys.get(other)?.first_place == was.first_place
         }
     }
 }

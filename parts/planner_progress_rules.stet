@@ -20,7 +20,7 @@ pub spec fn Planner.fits(self, growth: Growth<K, V>) -> Bool {
     and @shares.size <= growth.tree.nodes.size
     and (if @has_retreated { @forecast_for(@horizon + 1) >= growth.budget.max_nodes })
     and (every key: K {
-      if @listings.get(key) is some(listing) { @shares.get(listing.first_place) == :listed(key) }
+      if @keys.get(key) is some(entry) { @shares.get(entry.first_place) == :listed(key) }
     })
     and every at, share in @shares {
       node = growth.tree.nodes[at]
@@ -70,13 +70,13 @@ pub spec fn Planner.is_wanted(
   growth: Growth<K, V>,
   replies: Map<Request<K>, Reply<K, V>>,
 ) -> Bool {
-  @listings.get(request.parent) is some(listing)
-    and growth.tree.nodes.get(listing.first_place) is some(node)
+  @keys.get(request.parent) is some(entry)
+    and growth.tree.nodes.get(entry.first_place) is some(node)
     and node.key == request.parent
     and node.status is :loading
-    and is_all_so_far(listing.pager.pages, request.parent, replies)
-    and goes_on(listing.pager.pages)
-    and request.cursor == cursor_after(listing.pager.pages)
+    and is_all_so_far(entry.pager.pages, request.parent, replies)
+    and goes_on(entry.pager.pages)
+    and request.cursor == cursor_after(entry.pager.pages)
 }
 
 pub proof fn unanswered_is_wanted<K: Key + Copy + Owned, V: Copy + Owned>(
@@ -94,7 +94,7 @@ pub proof fn unanswered_is_wanted<K: Key + Copy + Owned, V: Copy + Owned>(
   // It was offered and has no reply, so it's still the page that its key is missing.
   prove planner.missing_page(request.parent) == request
 
-  at = planner.listings[request.parent].first_place
+  at = planner.keys[request.parent].first_place
   if at <= growth.current {
     has_the_same_pages(planner, growth, replies, at, request.parent)
   }
@@ -147,16 +147,15 @@ proof fn has_the_same_pages<K: Key + Copy + Owned, V: Copy + Owned>(
   require planner.is_sound(growth, replies) and growth.is_up_to_date(replies)
   require at <= growth.current < growth.tree.nodes.size and planner.shares.get(at) == :listed(key)
 
-  claim planner.listings.get(key) is some(listing)
-    and identical(listing.pager.pages, growth.taken[at])
+  claim planner.keys.get(key) is some(entry) and identical(entry.pager.pages, growth.taken[at])
 
-  pages = planner.listings[key].pager.pages
+  pages = planner.keys[key].pager.pages
   listing_is_prefix(pages, growth.taken[at], key, replies)
   listing_is_prefix(growth.taken[at], pages, key, replies)
 }
 
 pub spec fn Planner.has_same_keys(self, other: Planner<K, V>) -> Bool {
-  every key: K { @listings.has(key) == other.listings.has(key) }
+  every key: K { @keys.has(key) == other.keys.has(key) }
 }
 
 // A reply only adds to the forecast, so what was given up stays out of reach.

@@ -28,12 +28,12 @@ spec fn Planner.times_planned(self, request: Request<K>) -> Int {
 }
 
 spec fn Planner.missing_page(self, key: K) -> Request<K>? {
-  if @listings.get(key) is some(listing) { listing.pager.missing } else { none }
+  if @keys.get(key) is some(entry) { entry.pager.missing } else { none }
 }
 
 // Each key has been followed as far as its pages have arrived, and the next one isn't forgotten.
 pub spec fn Planner.is_caught_up(self, replies: Map<Request<K>, Reply<K, V>>) -> Bool {
-  @has_true_listings(replies) and every key: K { @is_waiting_on(key, replies) }
+  @has_true_pages(replies) and every key: K { @is_waiting_on(key, replies) }
 }
 
 // The same, but this request's reply may not have been noted yet.
@@ -42,35 +42,35 @@ pub spec fn Planner.is_caught_up_except(
   request: Request<K>,
   replies: Map<Request<K>, Reply<K, V>>,
 ) -> Bool {
-  @has_true_listings(replies) and every key: K {
+  @has_true_pages(replies) and every key: K {
     @missing_page(key) == request or @is_waiting_on(key, replies)
   }
 }
 
 spec fn Planner.may_be_behind_on(self, key: K, replies: Map<Request<K>, Reply<K, V>>) -> Bool {
-  @has_true_listings(replies) and every other: K { other == key or @is_waiting_on(other, replies) }
+  @has_true_pages(replies) and every other: K { other == key or @is_waiting_on(other, replies) }
 }
 
 // A missing page has no reply. It has been queued or offered, unless its key has been given up.
 spec fn Planner.is_waiting_on(self, key: K, replies: Map<Request<K>, Reply<K, V>>) -> Bool {
-  if @listings.get(key) is some(listing) and listing.pager.missing is some(request) {
+  if @keys.get(key) is some(entry) and entry.pager.missing is some(request) {
     not replies.has(request)
-      and (@times_planned(request) > 0 or (@has_retreated and listing.first_place >= @horizon))
+      and (@times_planned(request) > 0 or (@has_retreated and entry.first_place >= @horizon))
   }
 }
 
-spec fn Planner.has_true_listings(self, replies: Map<Request<K>, Reply<K, V>>) -> Bool {
+spec fn Planner.has_true_pages(self, replies: Map<Request<K>, Reply<K, V>>) -> Bool {
   (every key: K {
-    if @listings.get(key) is some(listing) { listing.pager.is_true(key, replies) }
+    if @keys.get(key) is some(entry) { entry.pager.is_true(key, replies) }
   })
     and every due in @due.items() {
-      @listings.get(due.request.parent) is some(listing) and listing.first_place == due.place
+      @keys.get(due.request.parent) is some(entry) and entry.first_place == due.place
     }
 }
 
 // Only a retreat leaves a key beyond the horizon.
 pub spec fn Planner.is_within_horizon(self) -> Bool {
   @has_retreated or every key: K {
-    if @listings.get(key) is some(listing) { listing.first_place < @horizon }
+    if @keys.get(key) is some(entry) { entry.first_place < @horizon }
   }
 }

@@ -1,5 +1,5 @@
 // The tree that a load produces. It's stored flat, so no depth can overflow the stack.
-part tree_gap_rules, gaps
+part gaps, tree_gap_rules
 
 // Says whether all of a node's children are in the tree, and if not, why.
 pub type Status =
