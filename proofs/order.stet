@@ -40,7 +40,6 @@ spec fn is_history<K: Key + Copy + Owned, V: Copy + Owned>(
 ) -> Bool {
   history.size > 0
     and roots.size <= latest.budget.max_nodes
-    and roots.size <= 1 << 48
     and identical(started(roots, latest.budget), some(history[0]))
     and identical(history[history.size - 1], latest)
     and every step in 1..history.size { leads_to(history[step - 1], history[step], replies) }
