@@ -2,85 +2,7 @@
 // which has the whole source in front of it.
 import batchtree { Budget, Item, LimitLowered, Loader, Node, Reply, Request, Status, Tree }
 import random
-
-// The most that a source may have of each thing. With few keys, most have repeats and loops.
-table Shape | keys: Size | roots: Size | pages: Size | page_size: Size | depth: Size {
-  tangled   | 7          | 3           | 3           | 2               | 4
-  paged     | 5          | 4           | 14          | 1               | 4
-  wide      | 60         | 12          | 3           | 15              | 2
-  deep      | 30         | 2           | 2           | 0               | 50
-  meshed    | 25         | 5           | 2           | 3               | 6
-}
-
-type Ending = no_cursor | empty_cursor | failure | back_to(Size)
-type Listing { pages: List<List<Item<Int, Int>>>, ending: Ending }
-type World { roots: List<Item<Int, Int>>, listings: List<Listing>, budget: Budget }
-
-fn Shape.random_items(self, edit rng: random.Rng, count: Size) -> List<Item<Int, Int>> {
-  List.filled_by(count, _ => Item {
-    key: rng.below(@keys),
-    value: rng.below(1000),
-    is_leaf: rng.below(8) == 0,
-  })
-}
-
-fn Shape.random_listing(self, edit rng: random.Rng, key: Int) -> Listing {
-  var pages = List.filled_by(1 + rng.below(@pages), _ => {
-    count = rng.below(@page_size + 1)
-    @random_items(edit rng, count)
-  })
-
-  // A deep source is a ring of keys, with a few links across it.
-  if self is :deep {
-    pages[0].push(Item { key: (key + 1) % @keys, value: key })
-    if rng.below(20) == 0 { pages[0].append(@random_items(edit rng, 1)) }
-  }
-
-  ending: Ending = match rng.below(8) {
-    0 => :failure
-    1 | 2 => :back_to(rng.below(pages.size))
-    3 | 4 => :empty_cursor
-    else => :no_cursor
-  }
-
-  Listing { pages, ending }
-}
-
-fn Shape.random_world(self, edit rng: random.Rng, expand_once: Bool) -> World {
-  root_count = if rng.below(50) == 0 { 0 } else { 1 + rng.below(@roots) }
-  max_nodes = root_count + rng.below(if rng.below(2) == 0 { 15 } else { 120 })
-  max_depth: Size? = if rng.below(2) == 0 { rng.below(@depth + 1) } else { none }
-  World {
-    roots: @random_items(edit rng, root_count),
-    listings: List.filled_by(@keys, key => @random_listing(edit rng, key)),
-    budget: Budget { max_nodes, max_depth, expand_once },
-  }
-}
-
-// All keys use the same cursors, and one of them is a space.
-fn cursor_of(page: Size) -> Text {
-  if page == 2 { " " } else { "{page}" }
-}
-
-// As in many APIs, an empty cursor means the first page.
-fn page_at(cursor: Text?) -> Size {
-  if cursor == "" { return 0 }
-  if cursor == " " { return 2 }
-  (cursor else "0").to_int() else panic("a cursor is a page's number")
-}
-
-fn World.reply(self, request: Request<Int>) -> Reply<Int, Int> {
-  listing = @listings[request.parent]
-  number = page_at(request.cursor)
-  page = listing.pages.get(number) else return :failed("no page {number} of {request.parent}")
-  if number + 1 < listing.pages.size { return :page(page, cursor_of(number + 1)) }
-  match listing.ending {
-    :no_cursor => :page(page, none)
-    :empty_cursor => :page(page, "")
-    :failure => :page(page, cursor_of(number + 1))
-    :back_to(earlier) => :page(page, cursor_of(earlier))
-  }
-}
+import ./worlds { Shape, World }
 
 // A node, with the keys from its root down to itself.
 type Row { path: List<Int>, value: Int, status: Status, home: Size? = none }
@@ -115,20 +37,20 @@ fn World.expected(self) -> List<Row> {
     if rows.get(at)?.status != :loading { continue }
     path = copy rows[at].path
     key = path[path.size - 1]
-    listing = @listings[key]
-    var status: Status = match listing.ending {
-      :no_cursor | :empty_cursor => if listing.pages.all(page => page.is_empty()) {
+    contents = @by_key[key]
+    var status: Status = match contents.ending {
+      :no_cursor | :empty_cursor => if contents.pages.all(page => page.is_empty()) {
         :leaf
       } else {
         :complete
       }
-      :failure => :failed("no page {listing.pages.size} of {key}")
+      :failure => :failed("no page {contents.pages.size} of {key}")
       :back_to(_) => :repeated_cursor
     }
 
     // The first page was asked for with no cursor, so a loop back to it shows one page later.
-    var pages = copy listing.pages
-    if listing.ending is :back_to(0) { pages.push(listing.pages[0]) }
+    var pages = copy contents.pages
+    if contents.ending is :back_to(0) { pages.push(contents.pages[0]) }
 
     // A full tree opens no more pages.
     for page in pages {
@@ -142,7 +64,7 @@ fn World.expected(self) -> List<Row> {
       }
     }
 
-    if listing.ending is :failure and rows.size == @budget.max_nodes { status = :node_limit }
+    if contents.ending is :failure and rows.size == @budget.max_nodes { status = :node_limit }
     rows[at].status = status
   }
 
@@ -248,17 +170,6 @@ fn World.checked_batch(
   batch
 }
 
-fn World.random_request(self, edit rng: random.Rng) -> Request<Int> {
-  parent = rng.below(@listings.size)
-  cursor: Text? = match rng.below(@listings[parent].pages.size + 5) {
-    0 => none
-    1 => ""
-    else => cursor_of(rng.below(@listings[parent].pages.size + 3))
-  }
-
-  Request { parent, cursor }
-}
-
 // Whether a search from this node, by the steps that README.md gives, meets a gap.
 fn leads_to_gap(tree: Tree<Int, Int>, start: Size) -> Bool {
   var seen = Set.of([start]), stack: List<Size> = [start]
@@ -284,17 +195,6 @@ fn expected_gaps(tree: Tree<Int, Int>) -> List<Bool> {
 }
 
 type Load { tree: Tree<Int, Int>, requests: List<Request<Int>> }
-
-// Returns a budget whose limits are no higher than this world's. Each is often the same.
-fn World.random_lower_budget(self, edit rng: random.Rng) -> Budget {
-  var budget = @budget
-  if rng.below(3) > 0 {
-    budget.max_nodes -= rng.below(budget.max_nodes - @roots.size + 1)
-  }
-
-  if rng.below(2) > 0 { budget.max_depth = rng.below((budget.max_depth else 6) + 1) }
-  budget
-}
 
 // Tries limits that are the same as this world's or have one lower, which have to change nothing.
 fn World.try_not_raising(self, edit loader: Loader<Int, Int>, edit rng: random.Rng) {
@@ -351,7 +251,7 @@ fn load_at_random(goal: World, edit rng: random.Rng, raises: Size = 0) -> Load {
   var asked = Set<Request<Int>>(), answered = Set<Request<Int>>()
 
   // Some loads start from a cache, so that the tree is well ahead of the first batch.
-  cached = if rng.below(4) == 0 { rng.below(20 * world.listings.size) } else { 0 }
+  cached = if rng.below(4) == 0 { rng.below(20 * world.by_key.size) } else { 0 }
   for _ in 0..cached {
     request = world.random_request(edit rng)
     if answered.add(request) { loader.receive(request, world.reply(request)) }
@@ -425,8 +325,8 @@ test "an empty cursor and no cursor give the same tree and the same requests" (s
   var rng = random.new(seed)
   world = each(Shape.all).random_world(edit rng, each(false, true))
   var without = copy world, same_rng = copy rng
-  for edit listing in without.listings {
-    if listing.ending is :empty_cursor { listing.ending = :no_cursor }
+  for edit contents in without.by_key {
+    if contents.ending is :empty_cursor { contents.ending = :no_cursor }
   }
 
   raises = each(0, 2)
@@ -495,8 +395,8 @@ test "all that the source has below a node with no gaps is in the tree" (seed: u
     .map(node => node.key)
   var seen = Set.of(stack)
   while stack.pop() is some(key) {
-    expect world.listings[key].ending is :no_cursor | :empty_cursor
-    for item in world.listings[key].pages.flat_map(page => copy page) {
+    expect world.by_key[key].ending is :no_cursor | :empty_cursor
+    for item in world.by_key[key].pages.flat_map(page => copy page) {
       expect shown.has(item.key)
       if not item.is_leaf and seen.add(item.key) { stack.push(item.key) }
     }
