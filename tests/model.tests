@@ -2,10 +2,11 @@
 // which has the whole source in front of it.
 import batchtree { Budget, Item, LimitLowered, Loader, Node, Reply, Request, Status, Tree }
 import random
+import ./random_caller { load_at_random }
 import ./worlds { Shape, World }
 
 // A node, with the keys from its root down to itself.
-type Row { path: List<Int>, value: Int, status: Status, home: Size? = none }
+pub data Row { path: List<Int>, value: Int, status: Status, home: Size? = none }
 
 fn World.row(self, above: [Int], item: Item<Int, Int>) -> Row {
   var status = Status.loading
@@ -30,14 +31,14 @@ fn World.add_row(
   unmarked.push(if item.is_leaf { none } else { item.key })
 }
 
-fn World.expected(self) -> List<Row> {
+pub fn expected_rows(world: World) -> List<Row> {
   var rows = List<Row>(), unmarked = List<Int?>()
-  for root in @roots { @add_row(edit rows, edit unmarked, [], root) }
-  for at in 0..@budget.max_nodes {
+  for root in world.roots { world.add_row(edit rows, edit unmarked, [], root) }
+  for at in 0..world.budget.max_nodes {
     if rows.get(at)?.status != :loading { continue }
     path = copy rows[at].path
     key = path[path.size - 1]
-    contents = @by_key[key]
+    contents = world.by_key[key]
     var status: Status = match contents.ending {
       :no_cursor | :empty_cursor => if contents.pages.all(page => page.is_empty()) {
         :leaf
@@ -54,17 +55,17 @@ fn World.expected(self) -> List<Row> {
 
     // A full tree opens no more pages.
     for page in pages {
-      if rows.size == @budget.max_nodes { status = :node_limit }
+      if rows.size == world.budget.max_nodes { status = :node_limit }
       for child in page {
-        if rows.size < @budget.max_nodes {
-          @add_row(edit rows, edit unmarked, path, child)
+        if rows.size < world.budget.max_nodes {
+          world.add_row(edit rows, edit unmarked, path, child)
         } else {
           status = :node_limit
         }
       }
     }
 
-    if contents.ending is :failure and rows.size == @budget.max_nodes { status = :node_limit }
+    if contents.ending is :failure and rows.size == world.budget.max_nodes { status = :node_limit }
     rows[at].status = status
   }
 
@@ -108,7 +109,7 @@ fn World.arrived(self, key: Int, answered: Set<Request<Int>>) -> Arrived {
 
 // Returns the requests worth making for the tree's own nodes: each unfinished one's first missing
 // page, from left to right, until the replies so far would fill the tree.
-fn useful_requests(
+pub fn useful_requests(
   world: World,
   tree: Tree<Int, Int>,
   answered: Set<Request<Int>>,
@@ -127,51 +128,25 @@ fn useful_requests(
 
 // Returns the first missing page of every known place, with the depth of its key's shallowest.
 // Returns nothing if the known places would fill the budget.
-fn World.known_requests(self, answered: Set<Request<Int>>) -> Map<Request<Int>, Size> {
-  var depths = Map<Request<Int>, Size>(), known = @roots.map(root => @row([], root))
+pub fn known_requests(world: World, answered: Set<Request<Int>>) -> Map<Request<Int>, Size> {
+  var depths = Map<Request<Int>, Size>(), known = world.roots.map(root => world.row([], root))
   var expanded = Set<Int>()
-  for at in 0..@budget.max_nodes {
+  for at in 0..world.budget.max_nodes {
     row = copy (known.get(at) else return depths)
     if row.status is not :loading { continue }
     key = row.path[row.path.size - 1]
-    if @budget.expand_once and not expanded.add(key) { continue }
-    arrived = @arrived(key, answered)
-    for child in arrived.children { known.push(@row(row.path, child)) }
-    if known.size >= @budget.max_nodes { break }
+    if world.budget.expand_once and not expanded.add(key) { continue }
+    arrived = world.arrived(key, answered)
+    for child in arrived.children { known.push(world.row(row.path, child)) }
+    if known.size >= world.budget.max_nodes { break }
     if arrived.missing is some(request) { _ = depths.get_or_insert(request, row.path.size - 1) }
   }
 
   Map()
 }
 
-// Takes a batch, and checks that it has all that it should, and nothing else. The tree's own
-// requests come first, in their order. The rest may be in any order within one depth, or with
-// `expand_once` in any order at all.
-fn World.checked_batch(
-  self,
-  edit loader: Loader<Int, Int>,
-  max_size: Size,
-  asked: Set<Request<Int>>,
-  answered: Set<Request<Int>>,
-) -> List<Request<Int>> {
-  useful = useful_requests(self, loader.tree(), answered).filter(each => not asked.has(each))
-  var early = @known_requests(answered)
-  early.retain((request, _) => not asked.has(request) and not useful.has(request))
-
-  batch = loader.next_batch(max_size) else []
-  expect batch.first_items(useful.size) == useful.first_items(max_size)
-  expect batch.size == min(max_size, useful.size + early.size) and Set.of(batch).size == batch.size
-  rest = batch[min(useful.size, batch.size)..]
-  expect rest.all(request => early.has(request))
-  if not @budget.expand_once {
-    expect rest.map(request => early[request]) == early.values().sorted().first_items(rest.size)
-  }
-
-  batch
-}
-
 // Whether a search from this node, by the steps that README.md gives, meets a gap.
-fn leads_to_gap(tree: Tree<Int, Int>, start: Size) -> Bool {
+pub fn leads_to_gap(tree: Tree<Int, Int>, start: Size) -> Bool {
   var seen = Set.of([start]), stack: List<Size> = [start]
   while stack.pop() is some(at) {
     node = tree.nodes[at]
@@ -190,116 +165,8 @@ fn leads_to_gap(tree: Tree<Int, Int>, start: Size) -> Bool {
   false
 }
 
-fn expected_gaps(tree: Tree<Int, Int>) -> List<Bool> {
+pub fn expected_gaps(tree: Tree<Int, Int>) -> List<Bool> {
   List.filled_by(tree.nodes.size, at => leads_to_gap(tree, at))
-}
-
-type Load { tree: Tree<Int, Int>, requests: List<Request<Int>> }
-
-// Tries limits that are the same as this world's or have one lower, which have to change nothing.
-fn World.try_not_raising(self, edit loader: Loader<Int, Int>, edit rng: random.Rng) {
-  var untouched = copy loader, tried = @random_lower_budget(edit rng)
-  if tried == @budget {
-    loader.raise_limits(tried.max_nodes, tried.max_depth)
-  } else {
-    if tried.max_nodes == @budget.max_nodes { tried.max_nodes += rng.below(9) }
-    if tried.max_depth == @budget.max_depth and rng.below(2) == 0 { tried.max_depth = none }
-    expect loader.raise_limits(tried.max_nodes, tried.max_depth) fails LimitLowered { .. }
-  }
-
-  var after = copy loader
-  expect after.tree() == untouched.tree() and after.next_batch(1000) == untouched.next_batch(1000)
-}
-
-// Raises the limits to this world's. The nodes have to stay, and the tree has to be that of a load
-// which had these limits from the start.
-fn World.checked_raise(self, edit loader: Loader<Int, Int>, answered: Set<Request<Int>>) {
-  before = copy loader.tree()
-  loader.raise_limits(@budget.max_nodes, @budget.max_depth)
-  for at, was in before.nodes {
-    node = loader.tree().nodes[at]
-    expect (node.key, node.value, node.parent, node.position, node.home)
-      == (was.key, was.value, was.parent, was.position, was.home)
-    expect was.status is :node_limit | :depth_limit or node.status == was.status
-  }
-
-  var fresh = Loader.new(@roots, @budget)
-  for request in answered { fresh.receive(request, @reply(request)) }
-  expect loader.tree() == fresh.tree()
-}
-
-// Each node from an earlier tree has to lead where the one that's at its position now does.
-fn check_kept(tree: Tree<Int, Int>, kept: [Node<Int, Int>]) {
-  for was in kept {
-    now = tree.nodes[was.position]
-    expect (now.key, now.value) == (was.key, was.value)
-    expect tree.children(was) == tree.nodes.filter(node => node.parent == now.position)
-    expect tree.parent(was) == tree.parent(now) and tree.home(was) == tree.home(now)
-  }
-}
-
-// Mixes asking, answering what's in flight, and answering what hasn't been asked. The load starts
-// with a lower budget, and reaches the world's in this many raises.
-fn load_at_random(goal: World, edit rng: random.Rng, raises: Size = 0) -> Load {
-  var world = copy goal, later_budgets = List<Budget>()
-  for _ in 0..raises {
-    later_budgets.push(world.budget)
-    world.budget = world.random_lower_budget(edit rng)
-  }
-
-  var loader = Loader.new(world.roots, world.budget)
-  var asked = Set<Request<Int>>(), answered = Set<Request<Int>>()
-
-  // Some loads start from a cache, so that the tree is well ahead of the first batch.
-  cached = if rng.below(4) == 0 { rng.below(20 * world.by_key.size) } else { 0 }
-  for _ in 0..cached {
-    request = world.random_request(edit rng)
-    if answered.add(request) { loader.receive(request, world.reply(request)) }
-  }
-
-  // Some leave their oldest requests waiting, so that other branches get far ahead of the tree.
-  is_newest_first = rng.below(3) == 0
-  var kept = List<Node<Int, Int>>()
-  loop {
-    // Each node is kept as it was when it first appeared.
-    kept.extend(loader.tree().nodes[kept.size..])
-    if raises > 0 and rng.below(20) == 0 { world.try_not_raising(edit loader, edit rng) }
-
-    // A raise may come at any time, and often does when a load is done with requests in flight.
-    if not later_budgets.is_empty() and rng.below(if loader.is_done() { 2 } else { 15 }) == 0 {
-      world.budget = later_budgets.remove(later_budgets.size - 1)
-      world.checked_raise(edit loader, answered)
-    }
-
-    in_flight = asked.difference(answered).keys()
-    owed = loader.owed()
-    expect owed.size == in_flight.size and Set.of(owed) == Set.of(in_flight)
-    if in_flight.is_empty() or rng.below(3) < 1 + Int(is_newest_first) {
-      batch = world.checked_batch(edit loader, 1 + rng.below(5), asked, answered)
-      if batch.is_empty() and in_flight.is_empty() and later_budgets.is_empty() { break }
-      if rng.below(20) == 0 {
-        expect loader.tree().gaps() == expected_gaps(loader.tree())
-        check_kept(loader.tree(), kept)
-      }
-
-      asked.extend(batch)
-      continue
-    }
-
-    request = if rng.below(5) == 0 {
-      world.random_request(edit rng)
-    } else if is_newest_first {
-      in_flight[in_flight.size - 1]
-    } else {
-      in_flight[rng.below(in_flight.size)]
-    }
-
-    if answered.add(request) { loader.receive(request, world.reply(request)) }
-  }
-
-  expect loader.is_done() and loader.tree().gaps() == expected_gaps(loader.tree())
-  check_kept(loader.tree(), kept)
-  Load { tree: loader.tree(), requests: asked.keys() }
 }
 
 test "every order of replies gives the model's tree, from just the requests that are due" (
@@ -308,7 +175,7 @@ test "every order of replies gives the model's tree, from just the requests that
   var rng = random.new(seed)
   world = each(Shape.all).random_world(edit rng, each(false, true))
   tree = load_at_random(world, edit rng).tree
-  expect rows_of(tree) == world.expected()
+  expect rows_of(tree) == expected_rows(world)
   expect load_at_random(world, edit rng).tree == tree
 }
 
@@ -318,7 +185,7 @@ test "raising the limits at any time gives the model's tree, from just the reque
   var rng = random.new(seed)
   world = each(Shape.all).random_world(edit rng, each(false, true))
   raises = 1 + rng.below(4)
-  expect rows_of(load_at_random(world, edit rng, raises).tree) == world.expected()
+  expect rows_of(load_at_random(world, edit rng, raises).tree) == expected_rows(world)
 }
 
 test "an empty cursor and no cursor give the same tree and the same requests" (seed: u64) {
@@ -334,7 +201,7 @@ test "an empty cursor and no cursor give the same tree and the same requests" (s
 }
 
 // Returns the positions from a node's root down to itself. An outline is in the order of these.
-fn places_down_to(tree: Tree<Int, Int>, at: Size) -> List<Size> {
+pub fn places_down_to(tree: Tree<Int, Int>, at: Size) -> List<Size> {
   var places: List<Size> = [at]
   while tree.nodes[places[0]].parent is some(above) { places.insert(0, above) }
   places
@@ -344,7 +211,7 @@ test "a random tree reads the same depth first, upward and as an outline" (seed:
   var rng = random.new(seed)
   world = each(Shape.all).random_world(edit rng, each(false, true))
   tree = load_at_random(world, edit rng).tree
-  rows = world.expected()
+  rows = expected_rows(world)
   order = List.filled_by(rows.size, at => at).sorted_by(at => places_down_to(tree, at))
   expect tree.depth_first().map(node => copy node) == order.map(at => copy tree.nodes[at])
 
@@ -408,7 +275,7 @@ test "the random sources reach every way that a branch can end" {
   expand_once = each(false, true)
   var rng = random.new(1), seen = List<Status>(), longest_path = 0
   for _ in 0..100 {
-    for row in shape.random_world(edit rng, expand_once).expected() {
+    for row in expected_rows(shape.random_world(edit rng, expand_once)) {
       seen.push_unique(if row.status is :failed(_) { :failed("") } else { row.status })
       if row.status is :cycle { longest_path = max(longest_path, row.path.size) }
     }
