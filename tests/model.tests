@@ -1,9 +1,7 @@
-// Loads random sources in random orders, and compares each tree with that of a plain model
-// which has the whole source in front of it.
-import batchtree { Budget, Item, LimitLowered, Loader, Node, Reply, Request, Status, Tree }
-import random
-import ./random_caller { load_at_random }
-import ./worlds { Shape, World }
+// A plain, slow model of a load, which has the whole source in front of it. It says what the tree
+// should be, which requests are due, and which nodes have gaps.
+import batchtree { Item, Request, Status, Tree }
+import ./worlds { World }
 
 // A node, with the keys from its root down to itself.
 pub data Row { path: List<Int>, value: Int, status: Status, home: Size? = none }
@@ -31,6 +29,7 @@ fn World.add_row(
   unmarked.push(if item.is_leaf { none } else { item.key })
 }
 
+// Returns the final tree, level by level.
 pub fn expected_rows(world: World) -> List<Row> {
   var rows = List<Row>(), unmarked = List<Int?>()
   for root in world.roots { world.add_row(edit rows, edit unmarked, [], root) }
@@ -67,25 +66,6 @@ pub fn expected_rows(world: World) -> List<Row> {
 
     if contents.ending is :failure and rows.size == world.budget.max_nodes { status = :node_limit }
     rows[at].status = status
-  }
-
-  rows
-}
-
-fn row_of(above: [Int], node: Node<Int, Int>) -> Row {
-  Row { path: above + [node.key], value: node.value, status: node.status, home: node.home }
-}
-
-// Reads the tree from its roots down, so that its links are compared too.
-fn rows_of(tree: Tree<Int, Int>) -> List<Row> {
-  var rows = tree.roots().map(root => row_of([], root))
-  for at, node in tree.nodes {
-    expect node.position == at
-    expect node.depth == rows[at].path.size - 1 and (node.parent is none) == (node.depth == 0)
-    for child in tree.children(node) {
-      expect child.parent == at
-      rows.push(row_of(rows[at].path, child))
-    }
   }
 
   rows
@@ -169,120 +149,9 @@ pub fn expected_gaps(tree: Tree<Int, Int>) -> List<Bool> {
   List.filled_by(tree.nodes.size, at => leads_to_gap(tree, at))
 }
 
-test "every order of replies gives the model's tree, from just the requests that are due" (
-  seed: u64,
-) {
-  var rng = random.new(seed)
-  world = each(Shape.all).random_world(edit rng, each(false, true))
-  tree = load_at_random(world, edit rng).tree
-  expect rows_of(tree) == expected_rows(world)
-  expect load_at_random(world, edit rng).tree == tree
-}
-
-test "raising the limits at any time gives the model's tree, from just the requests that are due" (
-  seed: u64,
-) {
-  var rng = random.new(seed)
-  world = each(Shape.all).random_world(edit rng, each(false, true))
-  raises = 1 + rng.below(4)
-  expect rows_of(load_at_random(world, edit rng, raises).tree) == expected_rows(world)
-}
-
-test "an empty cursor and no cursor give the same tree and the same requests" (seed: u64) {
-  var rng = random.new(seed)
-  world = each(Shape.all).random_world(edit rng, each(false, true))
-  var without = copy world, same_rng = copy rng
-  for edit contents in without.by_key {
-    if contents.ending is :empty_cursor { contents.ending = :no_cursor }
-  }
-
-  raises = each(0, 2)
-  expect load_at_random(world, edit rng, raises) == load_at_random(without, edit same_rng, raises)
-}
-
 // Returns the positions from a node's root down to itself. An outline is in the order of these.
 pub fn places_down_to(tree: Tree<Int, Int>, at: Size) -> List<Size> {
   var places: List<Size> = [at]
   while tree.nodes[places[0]].parent is some(above) { places.insert(0, above) }
   places
-}
-
-test "a random tree reads the same depth first, upward and as an outline" (seed: u64) {
-  var rng = random.new(seed)
-  world = each(Shape.all).random_world(edit rng, each(false, true))
-  tree = load_at_random(world, edit rng).tree
-  rows = expected_rows(world)
-  order = List.filled_by(rows.size, at => at).sorted_by(at => places_down_to(tree, at))
-  expect tree.depth_first().map(node => copy node) == order.map(at => copy tree.nodes[at])
-
-  var outline = ""
-  for at in order {
-    row = rows[at]
-    expect tree.parent(tree.nodes[at])?.key == row.path.get(row.path.size - 2)
-    mark = match row.status {
-      :leaf | :complete => ""
-      :shared if leads_to_gap(tree, at) => " [shared, has gaps]"
-      else => " [{row.status}]"
-    }
-
-    outline.add("  ".repeat(row.path.size - 1) + "{row.value}{mark}\n")
-  }
-
-  expect tree.outline(node => "{node.value}") == outline
-}
-
-// Each key, with the key of its parent.
-fn pairs_of(tree: Tree<Int, Int>) -> Set<(Int?, Int)> {
-  Set.of(tree.nodes.map(node => (tree.parent(node)?.key, node.key)))
-}
-
-test "expanding each key once loses no key or link, and repeats no children" (seed: u64) {
-  var rng = random.new(seed)
-  var world = each(Shape.all).random_world(edit rng, false)
-  world.budget.max_nodes = 300
-  full = load_at_random(world, edit rng).tree
-  world.budget.expand_once = true
-  once = load_at_random(world, edit rng).tree
-  if full.nodes.size < 300 { expect pairs_of(once) == pairs_of(full) }
-
-  parents = once.nodes.filter(node => node.child_count > 0).map(node => node.key)
-  expect Set.of(parents).size == parents.size
-}
-
-test "all that the source has below a node with no gaps is in the tree" (seed: u64) {
-  var rng = random.new(seed)
-  world = each(Shape.all).random_world(edit rng, each(false, true))
-  tree = load_at_random(world, edit rng).tree
-  gaps = tree.gaps()
-  shown = Set.of(tree.nodes.map(node => node.key))
-
-  // A leaf may be marked, so the search starts from the other nodes.
-  var stack = tree.nodes
-    .filter(node => not gaps[node.position] and node.status is not :leaf)
-    .map(node => node.key)
-  var seen = Set.of(stack)
-  while stack.pop() is some(key) {
-    expect world.by_key[key].ending is :no_cursor | :empty_cursor
-    for item in world.by_key[key].pages.flat_map(page => copy page) {
-      expect shown.has(item.key)
-      if not item.is_leaf and seen.add(item.key) { stack.push(item.key) }
-    }
-  }
-}
-
-test "the random sources reach every way that a branch can end" {
-  shape = each(Shape.all)
-  expand_once = each(false, true)
-  var rng = random.new(1), seen = List<Status>(), longest_path = 0
-  for _ in 0..100 {
-    for row in expected_rows(shape.random_world(edit rng, expand_once)) {
-      seen.push_unique(if row.status is :failed(_) { :failed("") } else { row.status })
-      if row.status is :cycle { longest_path = max(longest_path, row.path.size) }
-    }
-  }
-
-  expect seen.size == 7 + Int(expand_once)
-    and seen.has(:shared) == expand_once
-    and not seen.has(:loading)
-  if shape is :deep { expect longest_path > 25 }
 }
