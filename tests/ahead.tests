@@ -1,5 +1,5 @@
 // Asks about places that replies have named, before they're in the tree.
-import batchtree { Budget, Loader, Reply, Request }
+import batchtree { Reply, Request }
 import ./helpers { answer, ask, items, keys, outline, start, start_once, statuses, without_gaps }
 
 // Each of 20 nested folders, n0 to n19, holds the next one and a folder of 50 pages.
@@ -55,7 +55,7 @@ test "a key's pages are due at its shallowest place, even if that was found last
 }
 
 test "a cycle, a marked leaf and a place at the depth limit aren't asked about early" {
-  var loader = Loader.new(items("a b"), Budget { max_nodes: 100, max_depth: 2 })
+  var loader = start("a b", max_depth: 2)
   expect ask(edit loader) == "a b"
   answer(edit loader, "b", "b c. d")
   expect ask(edit loader) == "d"

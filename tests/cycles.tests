@@ -1,5 +1,5 @@
-import batchtree { Budget, Loader }
-import ./helpers { answer, ask, items, keys, start, statuses }
+import batchtree { Status }
+import ./helpers { answer, ask, keys, start, statuses }
 
 test "a key that is its own child stops there" {
   var loader = start("a")
@@ -14,7 +14,7 @@ test "a loop is followed once from each way into it" {
   answer(edit loader, "c", "a")
   expect loader.is_done() and ask(edit loader) == ""
   expect keys(loader) == "a b b c c a a b"
-  expect statuses(loader) == List.filled(6, batchtree.Status.complete) + [:cycle, :cycle]
+  expect statuses(loader) == List.filled(6, Status.complete) + [:cycle, :cycle]
 }
 
 test "a key that two branches share isn't a cycle" {
@@ -26,7 +26,7 @@ test "a key that two branches share isn't a cycle" {
 }
 
 test "a cycle is called one even at the limits" {
-  var loader = Loader.new(items("a"), Budget { max_nodes: 2, max_depth: 1 })
+  var loader = start("a", max_nodes: 2, max_depth: 1)
   answer(edit loader, "a", "a")
   expect statuses(loader) == [:complete, :cycle]
 }

@@ -1,7 +1,7 @@
 // With `expand_once`, only a key's home gets its children.
 import batchtree { Budget, Item, Loader, Request }
 import ./helpers {
-  Names, answer, ask, finish, keys, outline, start, start_once, statuses, without_gaps,
+  Names, answer, ask, diamond, finish, keys, outline, start, start_once, statuses, without_gaps,
 }
 
 // Writes each node's home as "parent/key", or "-" if it leads to none.
@@ -13,15 +13,6 @@ fn homes(loader: Names) -> Text {
       "{tree.parent(home)?.key else ""}/{home.key}"
     })
     .join(" ")
-}
-
-fn diamond(key: Str) -> Text {
-  match key {
-    "app" => "a b"
-    "a" | "b" => "c"
-    "c" => "d"
-    else => ""
-  }
 }
 
 test "a key with two parents is expanded under the first" {
