@@ -1,6 +1,41 @@
 // Whatever its labels and reasons hold, an outline shows the tree's own shape.
+import batchtree { Budget, Item, Loader }
 import random
 import ./helpers { answer, refuse, start }
+
+test "a line break in a label or a reason doesn't part a node from its mark" {
+  var loader = start("a b")
+  refuse(edit loader, "a", "timed out")
+  refuse(edit loader, "b", "502\r\nBad Gateway")
+  expect loader.tree().outline(node => "Nice post.\n\nThanks, {node.key}\n") == """
+    Nice post. Thanks, a [failed: timed out]
+    Nice post. Thanks, b [failed: 502 Bad Gateway]
+
+    """
+}
+
+test "blanks at the start of a label don't make a node look deeper" {
+  labels = ["a", "  b", "\n\tc  d", "e [cycle]"]
+  roots = List.filled_by(4, at => Item<Int, Text> { key: at, value: labels[at], is_leaf: true })
+  loader = Loader.new(roots, Budget { max_nodes: 100 })
+  expect loader.tree().outline(node => node.value) == """
+    a
+    b
+    c  d
+    e [cycle]
+
+    """
+  expect loader.tree().nodes.map(node => node.value[..]) == labels
+}
+
+test "the rarer line breaks become a space too, and the node's own reason keeps them" {
+  line_break = each("\u{b}", "\u{c}", "\u{85}", "\u{2028}", "\u{2029}")
+  reason = "bad{line_break}{line_break}gateway"
+  var loader = start("r")
+  refuse(edit loader, "r", reason)
+  expect loader.tree().outline(_ => "one{line_break}two") == "one two [failed: bad gateway]\n"
+  expect loader.tree().nodes[0].status == :failed(reason)
+}
 
 const breaks: List<Char> = ['\n', '\r', '\u{b}', '\u{c}', '\u{85}', '\u{2028}', '\u{2029}']
 const blanks: List<Char> = breaks + [' ', '\t']
