@@ -13,7 +13,9 @@ block() {
     '/^```/ { is_inside = ($0 == opening && ++seen == wanted); next } is_inside' "$package/README.md"
 }
 
-for number in 1 2 3 4; do
+count=$(grep -c '^```stet$' README.md) || { echo "README.md has no examples"; exit 1; }
+
+for number in $(seq "$count"); do
   mkdir "$projects/example$number"
   cd "$projects/example$number"
   stet new . tool empty
