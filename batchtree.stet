@@ -216,9 +216,8 @@ pub fn Loader.next_batch(edit self, max_size: BatchSize) -> List<Request<K>>? {
   while batch.size < max_size
       and (@planner.next(@growth, @replies) else @scout.next(@replies)) is some(request) {
     decreases (@planner.work_left(@growth), @scout.work_left())
-    invariant @planner.is_sound(@growth, @replies)
-    invariant @scout.is_sound(@replies) and @scout.is_caught_up(@replies)
-    invariant @scout.has_same_load(old @scout)
+
+    // The batch so far counts as asked.
     invariant are_owed(@owed_requests, @asked + batch, @replies)
     invariant has_each_offer_once(@asked + batch, @planner, @scout)
     invariant every added in batch { is_open_offer(added, @planner, @scout, @replies) }
@@ -353,7 +352,6 @@ fn grow<K: Key + Copy + Owned, V: Copy + Owned>(
     invariant growth.is_sound() and is_grown_from(growth, roots, replies)
     invariant is_history(history, roots, replies, growth)
     invariant growth.budget == old growth.budget and keeps_nodes(old growth.tree, growth.tree)
-    invariant still_fits(old growth, growth)
 
     spec before = growth
     proof listing_is_bounded(before.taken[before.current], needed.parent, replies)

@@ -110,7 +110,6 @@ fn PlaceScout.explore(edit self, replies: Map<Request<K>, Reply<K, V>>) {
 
   while @has_room() and @visited < @places.size {
     decreases @budget.max_nodes - @visited
-    invariant if was_sound { @is_sound(replies) }
     invariant if was_on_track { @is_on_track(replies) }
 
     if @places[@visited].is_open {

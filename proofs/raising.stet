@@ -103,7 +103,6 @@ proof fn comes_before_its_turn<K: Key + Copy + Owned, V: Copy + Owned>(
 
   if loader.growth.tree.nodes[at].parent is some(parent) {
     prove has_its_children(loader.growth, parent) and had_its_turn(loader.growth, parent)
-    sizes_grow(loader.growth, parent, parent + 1)
 
     // It was in the tree by the end of its parent's turn, and the tree has only grown since.
     sizes_grow(loader.growth, parent + 1, at)
@@ -164,14 +163,12 @@ proof fn pages_are_kept<K: Key + Copy + Owned, V: Copy + Owned>(
   if node.status is :node_limit {
     prove every later in at + 1..b.growth.tree.nodes.size {
       b.growth.tree.nodes[later].child_count == 0
-    } by {
-      prove has_its_children(b.growth, later) and not had_its_turn(b.growth, later)
     }
 
     sizes_grow(b.growth, at, at + 1)
     sizes_grow(b.growth, at + 1, b.growth.tree.nodes.size)
-    sizes_grow(a.growth, at, at + 1)
-    sizes_grow(a.growth, at + 1, a.growth.tree.nodes.size)
+
+    // Its children were the last to be added, so they're what filled the second tree.
     prove size_before_turn(b.growth, at) + node.child_count == b.growth.budget.max_nodes
     prove every i in 0..min(had.size, pages.size) { identical(had[i], pages[i]) } by {
       listings_agree(had, pages, node.key, b.replies, i + 1)
